@@ -1,0 +1,22 @@
+test "a PPM may have comments, and samples that look like whitespace" {
+  found = read("P6 # by hand\n2\t1\n# again\n255\n\n #abc")
+  expect found.dimensions == Dimensions { width: 2, height: 1 }
+  expect found.depth == 3 and found.samples == "\n #abc".bytes
+}
+
+test "a PAM that was written here reads back" {
+  dimensions = Dimensions { width: 1, height: 2 }
+  file = rgba_header(dimensions) + "rgbaRGBA"
+  expect read(file) == Picture { dimensions, depth: 4, samples: "rgbaRGBA" }
+}
+
+test "a failure says what's wrong" {
+  expect read(each("", "P3 1 1 255\n1 2 3", "GIF89a")) fails :unknown_format
+  expect read(each("P6", "P6 0 1 255\n", "P6 -1 1 255\nabc", "P7\nWIDTH 1\n")) fails :bad_header
+  expect read("P7\nWIDTH 1\nDEPTH 3\nMAXVAL 255\nENDHDR\nabc") fails :bad_header
+  expect read("P6 1 1 65535\naabbcc") fails :unsupported_pixels
+  expect read("P7\nWIDTH 1\nHEIGHT 1\nDEPTH 1\nMAXVAL 255\nENDHDR\na") fails :unsupported_pixels
+  expect read("P7\nTUPLTYPE CMYK\n") fails :unsupported_pixels
+  expect read(each("P6 1 1 255", "P6 1 1 255\nab", "P6 1 1 255\nabcd")) fails :wrong_size
+  expect read("P6 4294967295 4294967295 255\nabc") fails :wrong_size
+}

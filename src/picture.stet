@@ -1,0 +1,72 @@
+// Pictures, and how they're divided into blocks. Blocks run row by row from the top left.
+import ./block { Block, area, channel_count, side }
+import ./tile { Tile }
+
+// A build stores each side in 32 bits.
+pub type Length = Int where 1 <= it <= 0xffff_ffff
+
+pub data Dimensions { width: Length, height: Length }
+
+pub fn Dimensions.blocks_across(self) -> Int { @width.ceil_div(side) }
+
+pub fn Dimensions.block_count(self) -> Int { @blocks_across() * @height.ceil_div(side) }
+
+// Returns the x and y of a block's top left pixel.
+pub fn Dimensions.corner_of(self, position: Size) -> (Int, Int) {
+  (position % @blocks_across() * side, position / @blocks_across() * side)
+}
+
+// The bytes in each pixel: red, green and blue, and perhaps alpha. Without alpha, it's opaque.
+pub type Depth = Int where 3 <= it <= channel_count
+
+pub data Picture { dimensions: Dimensions, depth: Depth, samples: [u8] }
+
+pub inline fn Picture.tile(self, position: Size) -> Tile {
+  (left, top) = @dimensions.corner_of(position)
+  columns = min(side, @dimensions.width - left)
+  rows = min(side, @dimensions.height - top)
+
+  // With constants for its sizes, the copy of a whole tile is unrolled.
+  match (columns, rows, @depth) {
+    (4, 4, 3) => @gather(left, top, side, side, 3)
+    (4, 4, 4) => @gather(left, top, side, side, 4)
+    else => @gather(left, top, columns, rows, @depth)
+  }
+}
+
+inline fn Picture.gather(self, left: Int, top: Int, columns: Int, rows: Int, depth: Depth) -> Tile {
+  var artwork = Tile { channels: [[255; area]; channel_count], visible: [0; area] }
+  for y in 0..rows {
+    start = ((top + y) * @dimensions.width + left) * depth
+    line = @samples[start..start + columns * depth]
+    for x in 0..columns {
+      artwork.visible[y * side + x] = 255
+      for channel in 0..depth {
+        artwork.channels[channel][y * side + x] = line[x * depth + channel]
+      }
+    }
+  }
+
+  artwork
+}
+
+// Returns the red, green, blue and alpha of each pixel, row by row.
+pub simd fn render(dimensions: Dimensions, blocks: [Block]) -> List<u8> {
+  require blocks.size == dimensions.block_count()
+
+  var samples = List.filled(dimensions.width * dimensions.height * channel_count, u8(0))
+  for position, encoded in blocks {
+    (left, top) = dimensions.corner_of(position)
+    channels = encoded.decode()
+    for y in 0..min(side, dimensions.height - top) {
+      for x in 0..min(side, dimensions.width - left) {
+        start = ((top + y) * dimensions.width + left + x) * channel_count
+        for channel in 0..channel_count {
+          samples[start + channel] = channels[channel][y * side + x]
+        }
+      }
+    }
+  }
+
+  samples
+}
