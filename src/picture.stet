@@ -1,5 +1,7 @@
 // Pictures, and how they're divided into blocks. Blocks run row by row from the top left.
+import parallel
 import ./block { Block, area, channel_count, side }
+import ./fit
 import ./tile { Tile }
 
 // A build stores each side in 32 bits.
@@ -48,6 +50,11 @@ inline fn Picture.gather(self, left: Int, top: Int, columns: Int, rows: Int, dep
   }
 
   artwork
+}
+
+// Encodes every block afresh.
+pub fn Picture.encode(self) -> List<fit.Fit> {
+  parallel.filled_by(@dimensions.block_count(), position => fit.afresh(@tile(position)))
 }
 
 // Returns the red, green, blue and alpha of each pixel, row by row.

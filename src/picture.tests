@@ -1,5 +1,3 @@
-import ./fit
-
 type Small = Int where 1 <= it <= 13
 
 test "each pixel is in exactly one tile" (width: Small, height: Small, depth: Depth) {
@@ -31,6 +29,6 @@ test "a picture of two colors is rendered back exactly" (width: Small, height: S
   }
 
   source = Picture { dimensions, depth: 4, samples }
-  blocks = List.filled_by(dimensions.block_count(), at => fit.afresh(source.tile(at)).block)
+  blocks = source.encode().map(fresh => fresh.block)
   expect render(dimensions, blocks) == samples
 }
