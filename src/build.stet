@@ -51,6 +51,8 @@ pub fn Build.add(edit self, name: Str, dimensions: Dimensions, blocks: [Block]) 
   @textures.push(Texture { name, dimensions, start, end: @blocks.size })
 }
 
+pub fn Build.edit_blocks<E>(edit self, change: fn(edit [Block]) fails E) { change(edit @blocks) }
+
 // Passes the file's bytes to `add`, a texture at a time.
 pub fn Build.write<E>(self, add: fn([u8]) fails E) {
   var piece = copy magic.bytes

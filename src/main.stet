@@ -4,10 +4,12 @@ import error
 import io
 import ./artwork
 import ./build { Build }
+import ./patch
 
 // Encodes game textures so that updates are small.
 type Command =
-  | encode(art: cli.File, Output)    // encode a folder of pictures as a first build
+  | encode(art: cli.File, Output)  // encode a folder of pictures as a first build
+  | apply(build: cli.File, patch: cli.File, Output)  // apply a patch to the old build
   | decode(build: cli.File, Output)  // write a build's textures to a folder, as pictures
 
 data Output {
@@ -26,6 +28,7 @@ fn main() -> u8 {
 fn run(command: Command) {
   match command {
     :encode(art, options) => encode(art, options.out)
+    :apply(file, patch_file, options) => apply(file, patch_file, options.out)
     :decode(file, options) => artwork.save_decoded(load_build(file), options.out.path())
   }
 }
@@ -38,6 +41,20 @@ fn encode(art: cli.File, out: cli.File) {
   })
 
   save_build(release, out)
+}
+
+// The output may be the old build itself, which is then replaced whole or not at all.
+fn apply(file: cli.File, patch_file: cli.File, out: cli.File) {
+  check_apart(out, patch_file)
+  (previous, contents) = (load_build(file), io.read(patch_file.path()))
+  next = patch.apply(previous, contents) catch refusal {
+    match refusal {
+      :wrong_build => fail error.other("{patch_file} wasn't made for the build in {file}")
+      :damaged => fail error.other("{patch_file} is damaged, or isn't a patch")
+    }
+  }
+
+  save_build(next, out)
 }
 
 // Refuses an output that is, or is inside, something else that the command uses.

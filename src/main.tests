@@ -83,3 +83,38 @@ test "a texture's name can't lead out of the folder" with scenarios {
 test "whatever fails, a build is saved whole or not at all" with scenarios {
   with_artwork(() => check_all_or_nothing("encode art -o v1"))
 }
+
+const repainted = "P6 8 1 255\nBBByyyBBByyyxyzabcxyzabc"
+
+// Writes the builds v1 and v2, and a patch from one to the other.
+fn write_two_releases() {
+  expect_success("encode art -o v1")
+  write_file("art/wall.ppm", repainted)
+  expect_success("encode art -o v2")
+  write_file(
+    "v2.patch",
+    patch.between(build.read(contents_of("v1")), build.read(contents_of("v2"))),
+  )
+}
+
+test "a patch gives the new build, or else nothing" with scenarios {
+  with_artwork(() => {
+    write_two_releases()
+    write_file("cut", contents_of("v2.patch")[..80])
+    expect_success("encode art/ui -o other")
+    expect run_command("apply v1 cut -o mine") == refusal("cut is damaged, or isn't a patch")
+    expect run_command("apply other v2.patch -o mine")
+      == refusal("v2.patch wasn't made for the build in other")
+    expect read_file_bytes("mine") is none
+
+    expect_success("apply v1 v2.patch -o mine")
+    expect contents_of("mine") == contents_of("v2")
+  })
+}
+
+test "whatever fails, a build that's patched in place is the old one or the new" with scenarios {
+  with_artwork(() => {
+    write_two_releases()
+    check_all_or_nothing("apply v1 v2.patch -o v1")
+  })
+}
