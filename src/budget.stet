@@ -1,0 +1,93 @@
+// Decides which blocks to send. It sees only errors and prices, and never pixels.
+import parallel
+import ./edits
+import ./tile { SquaredError }
+
+pub table Choice | price: Size {
+  keep           | 0
+  half           | edits.half_price
+  whole          | edits.whole_price
+}
+
+// One block's error after each choice, and the most error that it may ship with.
+pub data Offer { keep: SquaredError, half: SquaredError, whole: SquaredError, limit: SquaredError }
+
+// `needed` is the smallest budget that would do.
+pub data OverBudget { needed: Int }
+
+// `gain` is how far error falls for each `gain_scale` bytes that the upgrade costs.
+data Upgrade { position: Size, gain: u32, choice: Choice }
+
+// Every difference between two prices divides this, so gains are exact.
+const gain_scale = 360
+
+pub fn Offer.error(self, choice: Choice) -> SquaredError {
+  match choice {
+    :keep => @keep
+    :half => @half
+    :whole => @whole
+  }
+}
+
+pub fn Offer.least_error(self) -> SquaredError { min(@keep, min(@half, @whole)) }
+
+pub fn Offer.is_reachable(self) -> Bool { @least_error() <= @limit }
+
+// Brings every block within its limit as cheaply as possible, and spends what's left of the budget
+// where error falls most for each byte.
+pub fn choose(offers: [Offer], budget: Int) -> List<Choice> fails OverBudget {
+  require offers.all(offer => offer.is_reachable())
+
+  var choices = offers.map(cheapest_choice)
+  needed = choices.sum(choice => choice.price)
+  if needed > budget { fail OverBudget { needed } }
+
+  spend(budget - needed, offers, ranked_upgrades(offers, choices), edit choices)
+  choices
+}
+
+fn cheapest_choice(offer: Offer) -> Choice {
+  if offer.keep <= offer.limit { :keep } else if offer.half <= offer.limit { :half } else { :whole }
+}
+
+// Buys each upgrade that helps and still fits. A bad ranking could only waste the spare bytes.
+fn spend(spare: Int, offers: [Offer], upgrades: [Upgrade], edit choices: [Choice]) {
+  var left = spare
+  for upgrade in upgrades {
+    (offer, current) = (offers[upgrade.position], choices[upgrade.position])
+    extra = upgrade.choice.price - current.price
+    if extra <= left and offer.error(upgrade.choice) < offer.error(current) {
+      choices[upgrade.position] = upgrade.choice
+      left -= extra
+    }
+  }
+}
+
+// Returns the best value first. The sort is stable, so ties go to the earlier block.
+fn ranked_upgrades(offers: [Offer], choices: [Choice]) -> List<Upgrade> {
+  var upgrades = List<Upgrade>()
+  for position, offer in offers {
+    half_gain = gain(offer, choices[position], :half)
+    var whole_gain = gain(offer, choices[position], :whole)
+
+    // If the half is bought first, the whole block is only worth what it adds to that.
+    if half_gain > 0 and half_gain >= whole_gain { whole_gain = gain(offer, :half, :whole) }
+
+    if half_gain > 0 {
+      upgrades.push(Upgrade { position, gain: half_gain, choice: :half })
+    }
+
+    if whole_gain > 0 {
+      upgrades.push(Upgrade { position, gain: whole_gain, choice: :whole })
+    }
+  }
+
+  parallel.sort_by_int(edit upgrades, upgrade => -Int(upgrade.gain))
+  upgrades
+}
+
+// Returns 0 unless `to` is both dearer and better than `from`.
+fn gain(offer: Offer, from: Choice, to: Choice) -> u32 {
+  if to.price <= from.price or offer.error(to) >= offer.error(from) { return 0 }
+  (offer.error(from) - offer.error(to)) * gain_scale / u32(to.price - from.price)
+}
