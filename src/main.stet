@@ -2,9 +2,11 @@
 import cli
 import error
 import io
+import printf
 import ./artwork
 import ./build { Build }
 import ./patch
+import ./quality
 
 // Encodes game textures so that updates are small.
 type Command =
@@ -35,12 +37,16 @@ fn run(command: Command) {
 
 fn encode(art: cli.File, out: cli.File) {
   check_apart(out, art)
-  var release = Build.new()
+  var release = Build.new(), report = List<Text>()
   artwork.each_picture(art.path(), (name, source) => {
-    release.add(name, source.dimensions, source.encode().map(fresh => fresh.block))
+    fits = source.encode()
+    release.add(name, source.dimensions, fits.map(fresh => fresh.block))
+    summary = quality.summarize(source.dimensions, position => fits[position].error)
+    report.push("{name}: {summary.text()}")
   })
 
   save_build(release, out)
+  print_lines(report)
 }
 
 // The output may be the old build itself, which is then replaced whole or not at all.
@@ -71,4 +77,8 @@ fn load_build(file: cli.File) -> Build {
 
 fn save_build(release: Build, out: cli.File) {
   io.save_with(out.path(), fill: add => release.write(add))
+}
+
+fn print_lines(lines: [Text]) {
+  for line in lines { Console.print(printf.replace_control_chars(line)) }
 }

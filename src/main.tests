@@ -30,7 +30,8 @@ fn contents_of(path: Str) -> List<u8> { read_file_bytes(path) else panic("a file
 
 test "artwork is encoded, and decoded under the same names" with scenarios {
   with_artwork(() => {
-    expect_success("encode art -o v1")
+    expect run_command("encode art -o v1")
+      == CommandResult { stdout: "ui/dot: exact\nwall: exact\n" }
     expect_success("decode v1 -o seen")
     expect contents_of("seen/ui/dot.pam").ends_with(concat(["ENDHDR\nrgb", [255]]))
     expect contents_of("seen/wall.pam").starts_with("P7\nWIDTH 8\nHEIGHT 1\n")

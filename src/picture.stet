@@ -18,6 +18,17 @@ pub fn Dimensions.corner_of(self, position: Size) -> (Int, Int) {
   (position % @blocks_across() * side, position / @blocks_across() * side)
 }
 
+// Returns how many of a block's columns and rows are inside the picture.
+fn Dimensions.extent_of(self, position: Size) -> (Int, Int) {
+  (left, top) = @corner_of(position)
+  (min(side, @width - left), min(side, @height - top))
+}
+
+pub fn Dimensions.pixels_in(self, position: Size) -> Int {
+  (columns, rows) = @extent_of(position)
+  columns * rows
+}
+
 // The bytes in each pixel: red, green and blue, and perhaps alpha. Without alpha, it's opaque.
 pub type Depth = Int where 3 <= it <= channel_count
 
@@ -25,8 +36,7 @@ pub data Picture { dimensions: Dimensions, depth: Depth, samples: [u8] }
 
 pub inline fn Picture.tile(self, position: Size) -> Tile {
   (left, top) = @dimensions.corner_of(position)
-  columns = min(side, @dimensions.width - left)
-  rows = min(side, @dimensions.height - top)
+  (columns, rows) = @dimensions.extent_of(position)
 
   // With constants for its sizes, the copy of a whole tile is unrolled.
   match (columns, rows, @depth) {
@@ -64,9 +74,10 @@ pub simd fn render(dimensions: Dimensions, blocks: [Block]) -> List<u8> {
   var samples = List.filled(dimensions.width * dimensions.height * channel_count, u8(0))
   for position, encoded in blocks {
     (left, top) = dimensions.corner_of(position)
+    (columns, rows) = dimensions.extent_of(position)
     channels = encoded.decode()
-    for y in 0..min(side, dimensions.height - top) {
-      for x in 0..min(side, dimensions.width - left) {
+    for y in 0..rows {
+      for x in 0..columns {
         start = ((top + y) * dimensions.width + left + x) * channel_count
         for channel in 0..channel_count {
           samples[start + channel] = channels[channel][y * side + x]

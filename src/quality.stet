@@ -1,0 +1,54 @@
+// Quality as people state it: the peak signal-to-noise ratio (PSNR) over all four channels.
+import ./block { area, channel_count }
+import ./picture { Dimensions }
+import ./tile { SquaredError }
+
+pub type Decibels = F64 where it >= 0.0, "can't be below 0"
+
+const peak_per_pixel = 255 * 255 * channel_count
+
+// A level of quality, as the most error that a block can have for each number of visible pixels.
+pub type Level { limits: [SquaredError; area + 1] }
+
+pub fn Level.new(decibels: Decibels) -> Level {
+  ratio = F64(10).pow(decibels / 10.0)
+  var limits: [SquaredError; area + 1] = [0; area + 1]
+  for pixels in 1..=area {
+    limit = (F64(pixels * peak_per_pixel) / ratio).to_int() else panic("the ratio is at least 1")
+    limits[pixels] = u32(limit)
+  }
+
+  Level { limits }
+}
+
+pub fn Level.limit(self, pixels: Int) -> SquaredError { @limits[pixels] }
+
+// How close a texture is to its artwork. A PSNR is infinite where there's no error.
+pub data Summary { overall: F64, worst_block: F64, worst_corner: (Int, Int) }
+
+pub fn summarize(dimensions: Dimensions, error_at: fn(Size) -> SquaredError) -> Summary {
+  var total = 0, worst: Size = 0, worst_mean = 0.0
+  for position in 0..dimensions.block_count() {
+    error = error_at(position)
+    total += error
+    mean = F64(error) / F64(dimensions.pixels_in(position))
+    if mean > worst_mean { (worst, worst_mean) = (position, mean) }
+  }
+
+  Summary {
+    overall: psnr(F64(total) / F64(dimensions.width * dimensions.height)),
+    worst_block: psnr(worst_mean),
+    worst_corner: dimensions.corner_of(worst),
+  }
+}
+
+pub fn Summary.text(self) -> Text {
+  if @overall == F64.infinity() { return "exact" }
+  (x, y) = @worst_corner
+  "{format(@overall)}, worst block {format(@worst_block)} at {x},{y}"
+}
+
+fn psnr(error_per_pixel: F64) -> F64 { 10.0 * (F64(peak_per_pixel) / error_per_pixel).log10() }
+
+// Rounds down, so that a figure that's printed can be given as a floor.
+pub fn format(decibels: F64) -> Text { "{((decibels * 10.0).floor() / 10.0).to_fixed(1)} dB" }
