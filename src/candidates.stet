@@ -1,0 +1,65 @@
+// What could be shipped for one block. Every candidate is measured against the current artwork.
+import ./block { Block }
+import ./budget { Offer }
+import ./fit { Fit }
+import ./quality { Decibels, Level }
+import ./tile { SquaredError, Tile }
+
+pub type Standard { floor: Level, good_enough: Level, allows_busy: Bool }
+
+pub fn Standard.new(floor: Decibels, good_enough: Decibels, allows_busy: Bool = false) -> Standard {
+  Standard { floor: Level(floor), good_enough: Level(good_enough), allows_busy }
+}
+
+// A busy block is one whose fresh encoding misses the floor. Its allowance depends on the artwork
+// alone, and not on the old block, so it can't grow from one release to the next.
+fn Standard.limit(self, pixels: Int, fresh: SquaredError) -> SquaredError {
+  floor = @floor.limit(pixels)
+  if @allows_busy and fresh > floor { min(fresh + fresh / 4, tile.max_error) } else { floor }
+}
+
+// `offer` has the error of each of these blocks, and of the one that they would replace.
+pub data Candidates { offer: Offer, half: Block, whole: Block }
+
+// For a block that players already have.
+pub fn for_old_block(artwork: Tile, previous: Block, standard: Standard) -> Candidates {
+  pixels = artwork.pixel_count()
+  kept = fit.measure(artwork, previous)
+  floor = standard.floor.limit(pixels)
+  if kept.error <= min(standard.good_enough.limit(pixels), floor) { return settled(kept, floor) }
+
+  whole = fit.afresh(artwork)
+  var half =
+    better(fit.new_colors(artwork, previous.indexes), fit.new_indexes(artwork, previous.colors))
+
+  // A fresh block that shares a half with the old one only costs the other half.
+  if whole.block.colors == previous.colors or whole.block.indexes == previous.indexes {
+    half = better(half, whole)
+  }
+
+  limit = standard.limit(pixels, whole.error)
+  Candidates {
+    offer: Offer { keep: kept.error, half: half.error, whole: whole.error, limit },
+    half: half.block,
+    whole: whole.block,
+  }
+}
+
+// For a block of a new texture, which the patch's layout carries whatever the budget.
+pub fn for_new_block(artwork: Tile, standard: Standard) -> Candidates {
+  fresh = fit.afresh(artwork)
+  settled(fresh, standard.limit(artwork.pixel_count(), fresh.error))
+}
+
+// Offers nothing that's worth paying for.
+fn settled(only: Fit, limit: SquaredError) -> Candidates {
+  Candidates {
+    offer: Offer { keep: only.error, half: only.error, whole: only.error, limit },
+    half: only.block,
+    whole: only.block,
+  }
+}
+
+fn better(first: Fit, second: Fit) -> Fit {
+  if second.error < first.error { second } else { first }
+}
