@@ -5,7 +5,7 @@ import ./fit { Fit }
 import ./quality { Decibels, Level }
 import ./tile { SquaredError, Tile }
 
-pub type Standard { floor: Level, good_enough: Level, allows_busy: Bool }
+pub type Standard { pub readonly floor: Level, good_enough: Level, allows_busy: Bool }
 
 pub fn Standard.new(floor: Decibels, good_enough: Decibels, allows_busy: Bool = false) -> Standard {
   Standard { floor: Level(floor), good_enough: Level(good_enough), allows_busy }

@@ -1,0 +1,128 @@
+import arrays
+import random
+import ./picture { Dimensions }
+import ./samples { bytes_of }
+
+// Three blocks by two, of which four hang over an edge.
+const dimensions = Dimensions { width: 10, height: 6 }
+const plenty = 1_000_000
+
+type Slight = Int where 0 <= it <= 3
+type Shade = Int where 0 <= it <= 100
+
+// A gradient with some noise. If `noise` is slight, its blocks can all reach 36 dB.
+data Painting { shade: Shade, slope: Slight, noise: Slight, seed: u8 = 0 }
+
+fn paint(painting: Painting, noise_scale: Int = 1) -> List<u8> {
+  var rng = random.new(painting.seed), pixels = List<u8>()
+  for y in 0..dimensions.height {
+    for x in 0..dimensions.width {
+      for channel in 0..3 {
+        smooth = painting.shade + (channel + 1) * (painting.slope * x + (3 - painting.slope) * y)
+        pixels.push(u8(smooth + rng.below(painting.noise * noise_scale + 1)))
+      }
+
+      pixels.push(255)
+    }
+  }
+
+  pixels
+}
+
+fn survey_of(previous: Build, pictures: [List<u8>?], standard: Standard) -> Survey {
+  var survey = Survey(previous, standard)
+  for position, slot in pictures {
+    if slot is some(pixels) {
+      survey.add("{position}", Picture { dimensions, depth: 4, samples: pixels })
+    }
+  }
+
+  survey
+}
+
+fn first_build(pictures: [List<u8>?]) -> Build {
+  survey_of(Build.new(), pictures, Standard(0.0, 0.0)).release(plenty).build
+}
+
+// Measures what a player sees, a pixel at a time, and returns the lowest PSNR of any block.
+fn worst_block(shipped: Build, position: Size, wanted: [u8]) -> F64 {
+  shown = picture.render(dimensions, shipped.blocks_of(shipped.textures[position]))
+  var squares = Map<(Int, Int), List<Int>>()
+  for i, sample in wanted {
+    (x, y) = (i / 4 % dimensions.width, i / 4 / dimensions.width)
+    squares.get_or_insert((x / 4, y / 4), []).push((Int(sample) - shown[i]).pow(2))
+  }
+
+  var worst = F64.infinity()
+  for _, errors in squares {
+    psnr = 10.0 * (255.0 * 255.0 * F64(errors.size) / F64(errors.sum())).log10()
+    if psnr < worst { worst = psnr }
+  }
+
+  worst
+}
+
+test "every rule holds over a series of releases" (history: [([Painting?; 3], u8); 3]) {
+  var installed = Build.new()
+  for (paintings, spare) in history {
+    pictures = paintings.map(slot => slot.map(painting => paint(painting)))
+    survey = survey_of(installed, pictures, Standard(36.0, 45.0))
+    var needed = 0
+    _ = survey.release(0) catch OverBudget(refusal) { needed = refusal.needed }
+    expect survey.release(needed - 1) fails OverBudget { .. }
+    expect survey.release(needed).patch.size == needed
+
+    made = survey.release(needed + spare)
+    expect made.patch.size <= needed + spare
+    installed = patch.apply(installed, made.patch)
+    expect bytes_of(installed) == bytes_of(made.build)
+    for position, wanted in pictures.filter_map(slot => slot) {
+      (measured, reported) =
+        (worst_block(installed, position, wanted), made.outcomes[position].quality.worst_block)
+      expect measured >= 36.0
+      expect reported - 1e-9 <= measured <= reported + 1e-9
+    }
+  }
+}
+
+test "small changes can't add up unnoticed" {
+  var installed = first_build([paint(Painting { shade: 0, slope: 3, noise: 0 })])
+  var shades_sent = List<Int>()
+  for shade in 1..=12 {
+    wanted = paint(Painting { shade, slope: 3, noise: 0 })
+    made = survey_of(installed, [wanted], Standard(36.0, 36.0)).release(plenty)
+    if made.build != installed { shades_sent.push(shade) }
+    installed = made.build
+    expect worst_block(installed, 0, wanted) >= 36.0
+  }
+
+  // A drift of four levels in three channels is 37.3 dB, and one of five is 35.4 dB.
+  expect shades_sent == [5, 10]
+}
+
+test "nothing is sent for artwork that hasn't changed" (painting: Painting) {
+  wanted = paint(painting, noise_scale: 20)
+  installed = first_build([wanted])
+  strictest = Standard(99.0, 99.0, allows_busy: true)
+  expect survey_of(installed, [wanted], strictest).release(plenty).build == installed
+}
+
+test "textures share the budget, and the one that changed most gets it" {
+  [dark, dim, bright] =
+    arrays.map([0, 5, 40], shade => paint(Painting { shade, slope: 3, noise: 0 }))
+  installed = first_build([dark, dark])
+  made = survey_of(installed, [dim, bright], Standard(0.0, 50.0)).release(73 + 7 * 10)
+  expect made.outcomes.map(outcome => (outcome.kept, outcome.halves)) == [(5, 1), (0, 6)]
+}
+
+test "a floor that the format can't reach is refused, unless busy blocks are allowed" {
+  smooth = paint(Painting { shade: 0, slope: 3, noise: 0 })
+  busy = paint(Painting { shade: 0, slope: 3, noise: 3 }, noise_scale: 20)
+  installed = if each(true, false) { first_build([smooth, smooth]) } else { Build.new() }
+  expect survey_of(installed, [smooth, busy], Standard(45.0, 45.0))
+    .release(plenty) fails OutOfReach { block_count: 6, texture: "1", .. }
+
+  lenient = Standard(45.0, 45.0, allows_busy: true)
+  made = survey_of(installed, [smooth, busy], lenient).release(plenty)
+  expect made.outcomes.map(outcome => outcome.below_floor) == [0, 6]
+}
