@@ -3,14 +3,21 @@ import cli
 import error
 import io
 import printf
+import settings
+import system
 import ./artwork
+import ./budget { OverBudget }
 import ./build { Build }
+import ./candidates { Standard }
 import ./patch
-import ./quality
+import ./quality { Decibels }
+import ./report
+import ./update { OutOfReach, Survey }
 
 // Encodes game textures so that updates are small.
 type Command =
   | encode(art: cli.File, Output)  // encode a folder of pictures as a first build
+  | update(art: cli.File, UpdateOptions)  // make the next build, and a patch that fits a budget
   | apply(build: cli.File, patch: cli.File, Output)  // apply a patch to the old build
   | decode(build: cli.File, Output)  // write a build's textures to a folder, as pictures
 
@@ -18,18 +25,61 @@ data Output {
   out: cli.File,  // where to write the result
 }
 
+data UpdateOptions {
+  previous: cli.File,            // the build that players have
+  out: cli.File,                 // where to write the new build
+  patch: cli.File,               // where to write the patch
+  budget: ByteCount,             // the largest patch, such as 5000, 64KiB or 2MB
+  floor: Decibels,               // the PSNR that every block has to reach
+  good_enough: Decibels = 45.0,  // always keep an old block that reaches this and the floor
+  allow_busy: Bool,              // ship blocks that miss the floor even when encoded afresh
+}
+
+data ByteCount { bytes: Int }
+
+ByteCount is Shown {
+  fn text(self) -> Text { "{@bytes}" }
+}
+
+ByteCount is FromText {
+  misfit = "must be a size, such as 5000, 64KiB or 2MB"
+
+  fn read(text: Str) -> ByteCount? {
+    ByteCount { bytes: try settings.SizeBase.decimal.parse_size(text) }
+  }
+}
+
+// The inputs are sound, but no release meets the floor.
+data NoRelease { exit_code: u8, message: Text }
+
 Command is cli.Cli
 Output is cli.Cli { out as "-o --out" }
 
+UpdateOptions is cli.Cli {
+  previous as "--old",
+  out as "-o --out",
+  budget as "--budget SIZE",
+  floor as "--floor DB",
+  good_enough as "--good-enough DB"
+}
+
 fn main() -> u8 {
   command = cli.read<Command>("texpatch") catch e { return cli.report(e) }
-  run(command) catch e { return io.report(1, "texpatch: {e}") }
+  run(command) catch e {
+    if e is NoRelease(refusal) {
+      return io.report(refusal.exit_code, "texpatch: {system.unquoted_line(refusal.message)}")
+    }
+
+    return io.report(1, "texpatch: {e}")
+  }
+
   0
 }
 
 fn run(command: Command) {
   match command {
     :encode(art, options) => encode(art, options.out)
+    :update(art, options) => make_update(art, options)
     :apply(file, patch_file, options) => apply(file, patch_file, options.out)
     :decode(file, options) => artwork.save_decoded(load_build(file), options.out.path())
   }
@@ -47,6 +97,31 @@ fn encode(art: cli.File, out: cli.File) {
 
   save_build(release, out)
   print_lines(report)
+}
+
+fn make_update(art: cli.File, options: UpdateOptions) {
+  check_apart(options.out, options.patch)
+  for output in [options.out, options.patch] {
+    for input in [art, options.previous] { check_apart(output, input) }
+  }
+
+  (previous, max_bytes) = (load_build(options.previous), options.budget.bytes)
+  var survey = Survey(previous, Standard(options.floor, options.good_enough, options.allow_busy))
+  artwork.each_picture(art.path(), (name, source) => survey.add(name, source))
+  release = survey.release(max_bytes) catch e {
+    fail match e {
+      OverBudget(over) => NoRelease {
+        exit_code: 3,
+        message: report.over_budget(over.needed, max_bytes),
+      }
+      OutOfReach(busy) => NoRelease { exit_code: 4, message: report.out_of_reach(busy) }
+    }
+  }
+
+  // The patch goes last, so that a failure never leaves a new one without its build.
+  save_build(release.build, options.out)
+  io.save(options.patch.path(), release.patch)
+  print_lines(report.of_release(release, previous, max_bytes))
 }
 
 // The output may be the old build itself, which is then replaced whole or not at all.

@@ -85,7 +85,7 @@ test "whatever fails, a build is saved whole or not at all" with scenarios {
   with_artwork(() => check_all_or_nothing("encode art -o v1"))
 }
 
-const repainted = "P6 8 1 255\nBBByyyBBByyyxyzabcxyzabc"
+const repainted = "P6 8 1 255\nEEEuuuEEEuuuxyzabcxyzabc"
 
 // Writes the builds v1 and v2, and a patch from one to the other.
 fn write_two_releases() {
@@ -117,5 +117,97 @@ test "whatever fails, a build that's patched in place is the old one or the new"
   with_artwork(() => {
     write_two_releases()
     check_all_or_nothing("apply v1 v2.patch -o v1")
+  })
+}
+
+// Runs a scene in which the wall has been repainted since v1.
+fn with_repainted_wall(scene: fn()) {
+  with_artwork(() => {
+    expect_success("encode art -o v1")
+    write_file("art/wall.ppm", repainted)
+    scene()
+  })
+}
+
+fn run_update(options: Str) -> CommandResult {
+  run_command("update art --old v1 -o v2 --patch v2.patch {options}")
+}
+
+test "an update reports what it sent, and its patch gives its build" with scenarios {
+  with_repainted_wall(() => {
+    expect run_update("--budget 1KiB --floor 40").stdout.lines() == [
+      "ui/dot: 1 kept, 0 half, 0 fresh; exact",
+      "wall: 0 kept, 2 half, 0 fresh; exact",
+      "patch: 93 of 1024 bytes",
+    ]
+
+    expect contents_of("v2.patch").size == 93
+    expect_success("apply v1 v2.patch -o mine")
+    expect contents_of("mine") == contents_of("v2")
+  })
+}
+
+test "textures can be added, resized and removed" with scenarios {
+  with_repainted_wall(() => {
+    write_file("empty/wall.ppm", "P6 1 1 255\nrgb")
+    write_file("empty/sky.ppm", "P6 1 1 255\nrgb")
+    outcome = run_command("update empty --old v1 -o v2 --patch v2.patch --budget 1kB --floor 40")
+    expect outcome.stdout.lines()
+      == ["sky: new; exact", "wall: new; exact", "ui/dot: removed", "patch: 130 of 1000 bytes"]
+    expect_success("apply v1 v2.patch -o mine")
+    expect contents_of("mine") == contents_of("v2")
+  })
+}
+
+test "a floor that doesn't fit is refused, with the budget that it needs" with scenarios {
+  with_repainted_wall(() => {
+    message = "the quality floor doesn't fit the budget: it needs 83 bytes, and the budget is 82"
+    expect run_update("--budget 82 --floor 30") == refusal(message, exit_code: 3)
+    expect read_file_bytes("v2") is none and read_file_bytes("v2.patch") is none
+    expect run_update("--budget 83 --floor 30").stdout.ends_with("patch: 83 of 83 bytes\n")
+  })
+}
+
+test "a floor that's out of reach is refused, with one that isn't" with scenarios {
+  with_repainted_wall(() => {
+    write_file("art/wall.ppm", "P6 8 1 255\nAAAzzzAAAzzzz000z000zzzz")
+    message = "1 block can't reach the quality floor on any budget. "
+      + "The worst is in wall at 4,0, with 19.7 dB. Lower --floor, or pass --allow-busy"
+    expect run_update("--budget 1MB --floor 40") == refusal(message, exit_code: 4)
+    expect read_file_bytes("v2") is none and read_file_bytes("v2.patch") is none
+    expect run_update("--budget 1MB --floor 19.7").exit_code == 0
+    expect run_update("--budget 1MB --floor 40 --allow-busy").stdout.contains("1 below the floor")
+  })
+}
+
+test "a budget or a floor that makes no sense is a usage error" with scenarios {
+  with_repainted_wall(() => {
+    for size in ["-1", "lots", "1e30"] {
+      expect run_update("--budget {size} --floor 30").exit_code == 2
+    }
+
+    for floor in ["-1", "nan", "high"] {
+      expect run_update("--budget 99 --floor {floor}").exit_code == 2
+    }
+  })
+}
+
+test "an update doesn't write over its inputs, or one output over the other" with scenarios {
+  with_repainted_wall(() => {
+    start = "update art --old v1 --budget 1kB --floor 30"
+    expect run_command("{start} -o v1 --patch p") == refusal("writing v1 would change v1")
+    expect run_command("{start} -o v2 --patch ./v1") == refusal("writing ./v1 would change v1")
+    expect run_command("{start} -o v2 --patch ./v2") == refusal("writing v2 would change ./v2")
+  })
+}
+
+test "an update that's interrupted leaves a whole patch or none, and can be run again"
+    with scenarios {
+  with_repainted_wall(() => {
+    check_all_or_nothing(
+      "update art --old v1 -o v2 --patch v2.patch --budget 1kB --floor 30",
+      reads: ["apply v1 v2.patch -o mine"],
+      ignored_files: ["mine"],
+    )
   })
 }
