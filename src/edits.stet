@@ -8,8 +8,6 @@
 //   8 bytes  the new indexes, if they differ
 //
 // An edit's size doesn't depend on its neighbors, so each choice has an exact price.
-must not panic
-
 import cursor { Cursor }
 import ./block { Block }
 import ./build { Damaged }
