@@ -1,0 +1,82 @@
+#!/usr/bin/env python3
+"""Runs README.md's example, and checks its files with a second reader of each format."""
+import hashlib
+import io
+import math
+import os
+import struct
+import subprocess
+import sys
+from pathlib import Path
+
+BUDGET = 12_000
+FLOOR = 30
+SIDE = 256
+PAGE_BLOCKS = 16384
+
+
+def texpatch(arguments):
+    return subprocess.check_output([os.environ["PROGRAM"], *arguments.split()], text=True)
+
+
+def block_offsets(build):
+    """Returns where each texture's blocks are. Every varint in these files is one byte."""
+    assert build[:4] == b"TXB1"
+    offsets, at = {}, 5
+    for _ in range(build[4]):
+        name_end = at + 1 + build[at]
+        name = build[at + 1 : name_end].decode()
+        assert struct.unpack_from("<II", build, name_end) == (SIDE, SIDE)
+        at = name_end + 8 + SIDE * SIDE
+        offsets[name] = range(name_end + 8, at, 16)
+    assert at == len(build)
+    return offsets
+
+
+def apply(old, patch):
+    read = io.BytesIO(patch).read
+    assert read(4) == b"TXP1" and read(32) == hashlib.sha256(old).digest()
+    new_digest = read(32)
+    assert read(3) == bytes([1, 2, 0])  # One entry reuses both textures.
+
+    new = bytearray(old)
+    offsets = [offset for texture in block_offsets(old).values() for offset in texture]
+    for page in range(0, len(offsets), PAGE_BLOCKS):
+        while tag := int.from_bytes(read(2), "little"):
+            at = offsets[page + tag // 4]
+            if tag & 1:
+                new[at : at + 8] = read(8)
+            if tag & 2:
+                new[at + 8 : at + 16] = read(8)
+    assert not read() and hashlib.sha256(new).digest() == new_digest
+    return new
+
+
+def block_psnr(block, position, pixels):
+    top, left = (4 * n for n in divmod(position, SIDE // 4))
+    error = 0
+    for k in range(16):
+        index = block[8 + k // 2] >> (k % 2 * 4) & 15
+        for channel in range(4):
+            shown = (block[channel] * (15 - index) + block[4 + channel] * index + 7) // 15
+            error += (shown - pixels[((top + k // 4) * SIDE + left + k % 4) * 4 + channel]) ** 2
+    return 10 * math.log10(64 * 255**2 / error) if error else math.inf
+
+
+subprocess.check_call([sys.executable, Path(__file__).parent / "../demo/paint.py", "."])
+texpatch("encode art1 -o v1")
+report = texpatch(
+    f"update art2 --old v1 -o v2 --patch patch --budget {BUDGET} --floor {FLOOR} --allow-busy"
+)
+old, new, patch = (Path(name).read_bytes() for name in ("v1", "v2", "patch"))
+assert BUDGET - 10 < len(patch) <= BUDGET
+assert apply(old, patch) == new
+
+# The only blocks that are below the floor are those that the report owns up to.
+lines = dict(line.split(": ") for line in report.splitlines())
+for name, offsets in block_offsets(new).items():
+    pixels = Path(f"art2/{name}.pam").read_bytes()[-4 * SIDE * SIDE :]
+    psnrs = [block_psnr(new[at : at + 16], position, pixels) for position, at in enumerate(offsets)]
+    below = sum(psnr < FLOOR for psnr in psnrs)
+    assert lines[name].split("; ")[2:] == ([f"{below} below the floor"] if below else []), report
+    assert f"worst block {math.floor(min(psnrs) * 10) / 10} dB" in lines[name], report
