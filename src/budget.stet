@@ -38,12 +38,43 @@ pub fn Offer.is_reachable(self) -> Bool { @least_error() <= @limit }
 pub fn choose(offers: [Offer], budget: Int) -> List<Choice> fails OverBudget {
   require offers.all(offer => offer.is_reachable())
 
-  var choices = offers.map(cheapest_choice)
-  needed = choices.sum(choice => choice.price)
-  if needed > budget { fail OverBudget { needed } }
+  claim if succeeds { price_of(result) <= budget and meets_limits(offers, result) }
 
-  spend(budget - needed, offers, ranked_upgrades(offers, choices), edit choices)
+  // Nobody downloads a block that's no better than the one they have.
+  claim if succeeds {
+    every position, choice in result {
+      choice is :keep or offers[position].error(choice) < offers[position].keep
+    }
+  }
+
+  // `no_plan_is_cheaper` shows that this refuses only what can't be done.
+  claim if least_price(offers) <= budget {
+    succeeds
+  } else {
+    fails OverBudget { needed } and needed == least_price(offers)
+  }
+
+  var choices = offers.map(cheapest_choice)
+  price = choices.sum(choice => choice.price)
+  if price > budget { fail OverBudget { needed: price } }
+
+  spend(budget - price, offers, ranked_upgrades(offers, choices), edit choices)
   choices
+}
+
+pub proof fn no_plan_is_cheaper(offers: [Offer], plan: [Choice]) {
+  require meets_limits(offers, plan)
+
+  claim least_price(offers) <= price_of(plan)
+}
+
+pub spec fn price_of(plan: [Choice]) -> Int { plan.sum(choice => choice.price) }
+
+pub spec fn least_price(offers: [Offer]) -> Int { price_of(offers.map(cheapest_choice)) }
+
+pub spec fn meets_limits(offers: [Offer], plan: [Choice]) -> Bool {
+  plan.size == offers.size
+    and every position, offer in offers { offer.error(plan[position]) <= offer.limit }
 }
 
 fn cheapest_choice(offer: Offer) -> Choice {
@@ -52,14 +83,29 @@ fn cheapest_choice(offer: Offer) -> Choice {
 
 // Buys each upgrade that helps and still fits. A bad ranking could only waste the spare bytes.
 fn spend(spare: Int, offers: [Offer], upgrades: [Upgrade], edit choices: [Choice]) {
+  require spare >= 0, choices.size == offers.size
+
+  claim price_of(choices) <= price_of(old choices) + spare
+  claim only_improves(offers, old choices, choices)
+
   var left = spare
   for upgrade in upgrades {
+    invariant left >= 0 and price_of(choices) + left == price_of(old choices) + spare
+    invariant only_improves(offers, old choices, choices)
+
     (offer, current) = (offers[upgrade.position], choices[upgrade.position])
     extra = upgrade.choice.price - current.price
     if extra <= left and offer.error(upgrade.choice) < offer.error(current) {
       choices[upgrade.position] = upgrade.choice
       left -= extra
     }
+  }
+}
+
+spec fn only_improves(offers: [Offer], before: [Choice], after: [Choice]) -> Bool {
+  every position, offer in offers {
+    after[position] == before[position]
+      or offer.error(after[position]) < offer.error(before[position])
   }
 }
 

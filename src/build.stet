@@ -44,8 +44,9 @@ pub fn Build.can_add(self, name: Str) -> Bool {
 }
 
 pub fn Build.add(edit self, name: Str, dimensions: Dimensions, blocks: [Block]) {
-  require @can_add(name), blocks.size == dimensions.block_count()
+  require blocks.size == dimensions.block_count()
 
+  if not @can_add(name) { panic("a texture's name is out of order") }
   start = @blocks.size
   @blocks.extend(blocks)
   @textures.push(Texture { name, dimensions, start, end: @blocks.size })

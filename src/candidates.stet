@@ -23,6 +23,12 @@ pub data Candidates { offer: Offer, half: Block, whole: Block }
 
 // For a block that players already have.
 pub fn for_old_block(artwork: Tile, previous: Block, standard: Standard) -> Candidates {
+  claim result.offer.keep == artwork.error_of(previous)
+  claim result.offer.half == artwork.error_of(result.half)
+  claim result.offer.whole == artwork.error_of(result.whole)
+  claim result.half.colors == previous.colors or result.half.indexes == previous.indexes
+  claim standard.allows_busy or result.offer.limit == standard.floor.limit(artwork.pixel_count())
+
   pixels = artwork.pixel_count()
   kept = fit.measure(artwork, previous)
   floor = standard.floor.limit(pixels)

@@ -11,17 +11,23 @@ pub inline fn measure(artwork: Tile, encoded: Block) -> Fit {
 
 // Keeps a block's indexes, and finds colors for them.
 pub simd fn new_colors(artwork: Tile, indexes: u64) -> Fit {
+  claim result.block.indexes == indexes and result.error == artwork.error_of(result.block)
+
   measure(artwork, Block { colors: colors_for(artwork, indexes), indexes })
 }
 
 // Keeps a block's colors, and finds indexes for them.
 pub simd fn new_indexes(artwork: Tile, colors: u64) -> Fit {
+  claim result.block.colors == colors and result.error == artwork.error_of(result.block)
+
   measure(artwork, Block { colors, indexes: indexes_for(artwork, colors) })
 }
 
 // Refits each half in turn until neither helps. Stopping any sooner would let a later release find
 // something to send for artwork that hasn't changed.
 pub simd fn afresh(artwork: Tile) -> Fit {
+  claim result.error == artwork.error_of(result.block)
+
   var best = new_colors(artwork, first_indexes(artwork))
   while best.error > 0 {
     reindexed = new_indexes(artwork, best.block.colors)
