@@ -25,8 +25,12 @@ pub fn overhead(block_count: Size) -> Size { tag_size * block_count.ceil_div(pag
 pub fn put(before: [Block], after: [Block], edit output: List<u8>) {
   require before.size == after.size
 
+  claim output == old output + pages_from(0, before, after)
+
   var start: Size = 0
   while start < before.size {
+    invariant output + pages_from(start, before, after) == old output + pages_from(0, before, after)
+
     end = min(start + page_blocks, before.size)
     put_page(before[start..end], after[start..end], edit output)
     start = end
@@ -34,8 +38,22 @@ pub fn put(before: [Block], after: [Block], edit output: List<u8>) {
 }
 
 pub fn apply(edit blocks: [Block], edit input: Cursor) fails Damaged | cursor.Error {
+  // Given what `put` wrote, this leaves exactly the blocks that it was written for.
+  claim every after: List<Block> {
+    if after.size == blocks.size and old input.rest == pages_from(0, old blocks, after) {
+      succeeds and blocks == after and input.rest == []
+    }
+  }
+
   var start: Size = 0
   while start < blocks.size {
+    invariant start <= blocks.size and blocks[start..] == (old blocks)[start..]
+    invariant every after: List<Block> {
+      if after.size == blocks.size and old input.rest == pages_from(0, old blocks, after) {
+        blocks[..start] == after[..start] and input.rest == pages_from(start, old blocks, after)
+      }
+    }
+
     end = min(start + page_blocks, blocks.size)
     apply_page(edit blocks[start..end], edit input)
     start = end
@@ -45,12 +63,22 @@ pub fn apply(edit blocks: [Block], edit input: Cursor) fails Damaged | cursor.Er
 fn put_page(before: [Block], after: [Block], edit output: List<u8>) {
   require before.size == after.size, before.size <= page_blocks
 
-  for position, was in before { put_edit(position, was, after[position], edit output) }
+  claim output == old output + edits_from(0, before, after)
+
+  for position, was in before {
+    invariant output + edits_from(position, before, after)
+      == old output + edits_from(0, before, after)
+
+    put_edit(position, was, after[position], edit output)
+  }
+
   output.put_le16(end_of_page)
 }
 
 fn put_edit(position: Size, was: Block, now: Block, edit output: List<u8>) {
   require position < page_blocks
+
+  claim output == old output + edit_bytes(position, was, now)
 
   if was == now { return }
   (has_colors, has_indexes) = (was.colors != now.colors, was.indexes != now.indexes)
@@ -60,7 +88,29 @@ fn put_edit(position: Size, was: Block, now: Block, edit output: List<u8>) {
 }
 
 fn apply_page(edit blocks: [Block], edit input: Cursor) fails Damaged | cursor.Error {
+  require blocks.size <= page_blocks
+
+  claim every after: List<Block> {
+    if after.size == blocks.size
+        and (old input.rest).starts_with(edits_from(0, old blocks, after)) {
+      succeeds
+        and blocks == after
+        and old input.rest == edits_from(0, old blocks, after) + input.rest
+    }
+  }
+
   for position in 0..blocks.size {
+    invariant blocks[position..] == (old blocks)[position..]
+    invariant every after: List<Block> {
+      if after.size == blocks.size
+          and (old input.rest).starts_with(edits_from(0, old blocks, after)) {
+        blocks[..position] == after[..position]
+          and input.rest
+            == edits_from(position, old blocks, after)
+              + (old input.rest)[edits_from(0, old blocks, after).size..]
+      }
+    }
+
     blocks[position] = read_edit(position, blocks[position], edit input)
   }
 
@@ -69,6 +119,18 @@ fn apply_page(edit blocks: [Block], edit input: Cursor) fails Damaged | cursor.E
 
 // Returns the block as it was, and reads nothing, unless the next edit is for this position.
 fn read_edit(position: Size, was: Block, edit input: Cursor) -> Block fails Damaged | cursor.Error {
+  require position < page_blocks
+
+  claim if has_tag_beyond(old input.rest, position) {
+    succeeds and result == was and input.rest == old input.rest
+  }
+
+  claim every now: Block {
+    if now != was and (old input.rest).starts_with(edit_bytes(position, was, now)) {
+      succeeds and result == now and old input.rest == edit_bytes(position, was, now) + input.rest
+    }
+  }
+
   tag = input.rest.le16(0) else fail Damaged {}
   halves = tag % 4
   if tag / 4 != position or halves == 0 { return was }
@@ -77,4 +139,38 @@ fn read_edit(position: Size, was: Block, edit input: Cursor) -> Block fails Dama
   colors = if halves is 1 | 3 { input.le64() } else { was.colors }
   indexes = if halves is 2 | 3 { input.le64() } else { was.indexes }
   Block { colors, indexes }
+}
+
+// ## The format, as the claims describe it
+
+spec fn pages_from(start: Int, before: [Block], after: [Block]) -> List<u8> {
+  decreases before.size - start
+
+  if not (0 <= start < before.size) or before.size != after.size { return [] }
+  end = min(start + page_blocks, before.size)
+  edits_from(0, before[start..end], after[start..end]) + pages_from(end, before, after)
+}
+
+spec fn edits_from(position: Int, before: [Block], after: [Block]) -> List<u8> {
+  decreases before.size - position
+  claim has_tag_beyond(result, position - 1)
+
+  if not (0 <= position < min(page_blocks, min(before.size, after.size))) { return [0, 0] }
+  edit_bytes(position, before[position], after[position]) + edits_from(position + 1, before, after)
+}
+
+spec fn edit_bytes(position: Int, was: Block, now: Block) -> List<u8> {
+  if was == now { return [] }
+  if was.indexes == now.indexes { return tag_bytes(4 * position + 1) + now.colors.le_bytes() }
+  if was.colors == now.colors { return tag_bytes(4 * position + 2) + now.indexes.le_bytes() }
+  tag_bytes(4 * position + 3) + now.colors.le_bytes() + now.indexes.le_bytes()
+}
+
+spec fn tag_bytes(tag: Int) -> List<u8> { [u8.wrap(tag), u8.wrap(tag / 256)] }
+
+// Whether the first tag ends the page, or is for a later position.
+spec fn has_tag_beyond(bytes: [u8], position: Int) -> Bool {
+  if bytes.size < tag_size { return false }
+  tag = Int(bytes[0]) + 256 * Int(bytes[1])
+  tag == end_of_page or tag / 4 > position
 }
