@@ -100,6 +100,11 @@ fn encode(art: cli.File, out: cli.File) {
 }
 
 fn make_update(art: cli.File, options: UpdateOptions) {
+  // Nothing is written unless there's a release that has passed its checks.
+  claim before save_build(saved, _) { last Survey.release returned made and saved == made.build }
+  claim before io.save(_, saved, _) { last Survey.release returned made and saved == made.patch }
+  claim never uses files except [files.read, save_build, io.save]
+
   check_apart(options.out, options.patch)
   for output in [options.out, options.patch] {
     for input in [art, options.previous] { check_apart(output, input) }

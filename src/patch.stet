@@ -42,6 +42,9 @@ pub fn overhead(previous: Build, next: Build) -> Size {
 // A build that has been patched already is returned as it is, so an installer can safely retry.
 pub fn apply(previous: Build, file: [u8]) -> Build fails Refusal {
   claim never panics
+  claim if succeeds {
+    digest(result) == file[magic.size + digest_size..header_size]
+  }
 
   if file.size < header_size or not file.starts_with(magic) { fail :damaged }
   old_digest = file[magic.size..magic.size + digest_size]

@@ -69,6 +69,9 @@ fn Survey.record(edit self, found: [candidates.Candidates]) {
 pub fn Survey.release(self, max_bytes: Int) -> Release fails OutOfReach | OverBudget {
   require max_bytes >= 0
 
+  claim if succeeds { result.patch.size <= max_bytes }
+  claim if succeeds { patch.apply(@previous, result.patch) == result.build }
+
   if @out_of_reach() is some(refusal) { fail refusal }
 
   overhead = patch.overhead(@previous, @unedited)
