@@ -102,7 +102,10 @@ fn encode(art: cli.File, out: cli.File) {
 fn make_update(art: cli.File, options: UpdateOptions) {
   // Nothing is written unless there's a release that has passed its checks.
   claim before save_build(saved, _) { last Survey.release returned made and saved == made.build }
-  claim before io.save(_, saved, _) { last Survey.release returned made and saved == made.patch }
+  claim before io.save(_, saved, _) {
+    last Survey.release returned made and (saved == made.patch or saved.is_empty())
+  }
+
   claim never uses files except [files.read, save_build, io.save]
 
   check_apart(options.out, options.patch)
@@ -123,9 +126,11 @@ fn make_update(art: cli.File, options: UpdateOptions) {
     }
   }
 
-  // The patch goes last, so that a failure never leaves a new one without its build.
+  // Whatever fails, a usable patch is never left beside a build that it doesn't give.
+  patch_path = options.patch.path()
+  if io.exists(patch_path) and io.read(patch_path) != release.patch { io.save(patch_path, []) }
   save_build(release.build, options.out)
-  io.save(options.patch.path(), release.patch)
+  io.save(patch_path, release.patch)
   print_lines(report.of_release(release, previous, max_bytes))
 }
 

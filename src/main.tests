@@ -211,3 +211,23 @@ test "an update that's interrupted leaves a whole patch or none, and can be run 
     )
   })
 }
+
+test "an earlier run's patch is never left beside a later run's build" with scenarios {
+  with_repainted_wall(() => {
+    expect run_update("--budget 83 --floor 30").exit_code == 0
+    simulate(() => { _ = run_update("--budget 93 --floor 30") })
+    if contents_of("v2.patch").is_empty() { return }
+
+    expect_success("apply v1 v2.patch -o mine")
+    expect contents_of("mine") == contents_of("v2")
+  })
+}
+
+test "two commands on one build act as if one ran after the other" (is_in_place: Bool)
+    with scenarios {
+  with_artwork(() => {
+    write_two_releases()
+    other = if is_in_place { "apply v1 v2.patch -o v1" } else { "decode v1 -o seen" }
+    scenarios.check_concurrent("apply v1 v2.patch -o v1", other)
+  })
+}
