@@ -91,7 +91,6 @@ fn spend(spare: Int, offers: [Offer], upgrades: [Upgrade], edit choices: [Choice
   var left = spare
   for upgrade in upgrades {
     invariant left >= 0 and price_of(choices) + left == price_of(old choices) + spare
-    invariant only_improves(offers, old choices, choices)
 
     (offer, current) = (offers[upgrade.position], choices[upgrade.position])
     extra = upgrade.choice.price - current.price

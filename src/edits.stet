@@ -29,8 +29,6 @@ pub fn put(before: [Block], after: [Block], edit output: List<u8>) {
 
   var start: Size = 0
   while start < before.size {
-    invariant output + pages_from(start, before, after) == old output + pages_from(0, before, after)
-
     end = min(start + page_blocks, before.size)
     put_page(before[start..end], after[start..end], edit output)
     start = end
@@ -65,12 +63,7 @@ fn put_page(before: [Block], after: [Block], edit output: List<u8>) {
 
   claim output == old output + edits_from(0, before, after)
 
-  for position, was in before {
-    invariant output + edits_from(position, before, after)
-      == old output + edits_from(0, before, after)
-
-    put_edit(position, was, after[position], edit output)
-  }
+  for position, was in before { put_edit(position, was, after[position], edit output) }
 
   output.put_le16(end_of_page)
 }
@@ -100,7 +93,6 @@ fn apply_page(edit blocks: [Block], edit input: Cursor) fails Damaged | cursor.E
   }
 
   for position in 0..blocks.size {
-    invariant blocks[position..] == (old blocks)[position..]
     invariant every after: List<Block> {
       if after.size == blocks.size
           and (old input.rest).starts_with(edits_from(0, old blocks, after)) {

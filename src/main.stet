@@ -87,16 +87,16 @@ fn run(command: Command) {
 
 fn encode(art: cli.File, out: cli.File) {
   check_apart(out, art)
-  var release = Build.new(), report = List<Text>()
+  var release = Build.new(), lines = List<Text>()
   artwork.each_picture(art.path(), (name, source) => {
     fits = source.encode()
     release.add(name, source.dimensions, fits.map(fresh => fresh.block))
     summary = quality.summarize(source.dimensions, position => fits[position].error)
-    report.push("{name}: {summary.text()}")
+    lines.push("{name}: {summary.text()}")
   })
 
   save_build(release, out)
-  print_lines(report)
+  print_lines(lines)
 }
 
 fn make_update(art: cli.File, options: UpdateOptions) {

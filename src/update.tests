@@ -1,4 +1,3 @@
-import arrays
 import random
 import ./picture { Dimensions }
 import ./samples { bytes_of }
@@ -28,6 +27,8 @@ fn paint(painting: Painting, noise_scale: Int = 1) -> List<u8> {
 
   pixels
 }
+
+fn gradient(shade: Shade) -> List<u8> { paint(Painting { shade, slope: 3, noise: 0 }) }
 
 fn survey_of(previous: Build, pictures: [List<u8>?], standard: Standard) -> Survey {
   var survey = Survey(previous, standard)
@@ -86,10 +87,10 @@ test "every rule holds over a series of releases" (history: [([Painting?; 3], u8
 }
 
 test "small changes can't add up unnoticed" {
-  var installed = first_build([paint(Painting { shade: 0, slope: 3, noise: 0 })])
+  var installed = first_build([gradient(0)])
   var shades_sent = List<Int>()
   for shade in 1..=12 {
-    wanted = paint(Painting { shade, slope: 3, noise: 0 })
+    wanted = gradient(shade)
     made = survey_of(installed, [wanted], Standard(36.0, 36.0)).release(plenty)
     if made.build != installed { shades_sent.push(shade) }
     installed = made.build
@@ -108,15 +109,14 @@ test "nothing is sent for artwork that hasn't changed" (painting: Painting) {
 }
 
 test "textures share the budget, and the one that changed most gets it" {
-  [dark, dim, bright] =
-    arrays.map([0, 5, 40], shade => paint(Painting { shade, slope: 3, noise: 0 }))
+  (dark, dim, bright) = (gradient(0), gradient(5), gradient(40))
   installed = first_build([dark, dark])
   made = survey_of(installed, [dim, bright], Standard(0.0, 50.0)).release(73 + 7 * 10)
   expect made.outcomes.map(outcome => (outcome.kept, outcome.halves)) == [(5, 1), (0, 6)]
 }
 
 test "a floor that the format can't reach is refused, unless busy blocks are allowed" {
-  smooth = paint(Painting { shade: 0, slope: 3, noise: 0 })
+  smooth = gradient(0)
   busy = paint(Painting { shade: 0, slope: 3, noise: 3 }, noise_scale: 20)
   installed = if each(true, false) { first_build([smooth, smooth]) } else { Build.new() }
   expect survey_of(installed, [smooth, busy], Standard(45.0, 45.0))
