@@ -12,3 +12,14 @@
 4. If the floor can't fit the budget, the command says so and writes nothing. It never says so when some choice among the candidates would fit.
 5. The budget goes where error falls most, across all textures. Nobody downloads a block that's no better than the one they have.
 6. A damaged patch, or one for another build, never gives a player a wrong build.
+
+## Other rules
+- Error counts red, green, blue and alpha equally, even where a pixel is transparent, since games keep other data in alpha. A picture without alpha is opaque, and still counts as four channels. Pixels past a picture's edge don't count.
+- A texture's name is its path in the artwork folder, less the extension. Two pictures with one name are refused, and so is a folder with none.
+- Hidden files and folders are ignored, and other files that aren't .ppm or .pam are skipped with a warning. Links inside the folder aren't followed.
+- A texture reuses blocks only from an old one with the same name and size. Any other is sent whole, out of the budget. One that's missing from the artwork is removed, and the report says so.
+- Even a patch that changes nothing takes about 71 bytes, and 2 more for each 16,384 blocks.
+- The same inputs give the same bytes. Between upgrades of equal value, the earlier block wins.
+- Reports round decibels down, and give a block's place as the x and y of its top left pixel.
+- No build or patch may be written over an input, except that `apply` may replace the old build. Applying a patch to the build that it makes succeeds and changes nothing.
+- If `update` fails while saving, it may leave the new build with no patch, or with an empty one. Running it again finishes the job. Two updates at once need different outputs.
