@@ -29,3 +29,15 @@ expect_text err 'no such file or folder'
 
 expect_exit 0 "$PROGRAM" --help
 expect_text out usage
+
+# At 36 dB the demo has 332 busy blocks, and --allow-busy excuses no others.
+python3 "$(dirname "$0")/../demo/paint.py" .
+expect_exit 0 "$PROGRAM" encode art1 -o v1
+update_demo() { "$PROGRAM" update art2 --old v1 -o v2 --patch patch --floor 36 "$@"; }
+expect_exit 4 update_demo --budget 1MB
+expect_text err ': 332 blocks'
+expect_exit 3 update_demo --budget 12190 --allow-busy
+expect_text err 'it needs 12191 bytes'
+expect_exit 0 update_demo --budget 12191 --allow-busy
+awk '/below the floor/ { total += $(NF - 3) } END { print "shipped " total " below" }' out > total
+expect_text total 'shipped 332 below'
