@@ -28,6 +28,7 @@ pub fn for_old_block(artwork: Tile, previous: Block, standard: Standard) -> Cand
   claim result.offer.whole == artwork.error_of(result.whole)
   claim result.half.colors == previous.colors or result.half.indexes == previous.indexes
   claim standard.allows_busy or result.offer.limit == standard.floor.limit(artwork.pixel_count())
+  claim is_held_to(standard, result.offer, artwork, best_error(artwork, previous))
 
   pixels = artwork.pixel_count()
   kept = fit.measure(artwork, previous)
@@ -53,6 +54,9 @@ pub fn for_old_block(artwork: Tile, previous: Block, standard: Standard) -> Cand
 
 // For a block of a new texture, which the patch's layout carries whatever the budget.
 pub fn for_new_block(artwork: Tile, standard: Standard) -> Candidates {
+  claim result.offer.keep == artwork.error_of(result.whole)
+  claim is_held_to(standard, result.offer, artwork, fit.afresh(artwork).error)
+
   fresh = fit.afresh(artwork)
   settled(fresh, standard.limit(artwork.pixel_count(), fresh.error))
 }
@@ -68,4 +72,35 @@ fn settled(only: Fit, limit: SquaredError) -> Candidates {
 
 fn better(first: Fit, second: Fit) -> Fit {
   if second.error < first.error { second } else { first }
+}
+
+// ## The floor, as the claims describe it
+
+// The least error that keeping a block, replacing either half or encoding it afresh gives.
+spec fn best_error(artwork: Tile, previous: Block) -> Int {
+  recolored = fit.new_colors(artwork, previous.indexes).error
+  reindexed = fit.new_indexes(artwork, previous.colors).error
+  min(min(artwork.error_of(previous), fit.afresh(artwork).error), min(recolored, reindexed))
+}
+
+// A block that can reach the floor has to. Any other is refused, unless busy blocks are allowed,
+// and then it may have at most a quarter more error than its fresh encoding.
+spec fn is_held_to(standard: Standard, offer: Offer, artwork: Tile, best: Int) -> Bool {
+  floor = standard.floor.limit(artwork.pixel_count())
+  if best <= floor { return offer.is_reachable() and offer.limit == floor }
+  offer.is_reachable() == standard.allows_busy and 4 * offer.limit <= 5 * fit.afresh(artwork).error
+}
+
+// Allowing busy blocks changes nothing about a block that isn't busy.
+pub proof fn only_busy_blocks_differ(artwork: Tile, previous: Block, standard: Standard) {
+  spec floor = standard.floor.limit(artwork.pixel_count())
+  spec strict = Standard { ..standard, allows_busy: false }
+
+  claim if best_error(artwork, previous) <= floor {
+    for_old_block(artwork, previous, standard) == for_old_block(artwork, previous, strict)
+  }
+
+  claim if fit.afresh(artwork).error <= floor {
+    for_new_block(artwork, standard) == for_new_block(artwork, strict)
+  }
 }

@@ -1,6 +1,8 @@
 import random
+import ./fit
 import ./picture { Dimensions }
 import ./samples { bytes_of }
+import ./tile { Tile }
 
 // Three blocks by two, of which four hang over an edge.
 const dimensions = Dimensions { width: 10, height: 6 }
@@ -125,4 +127,99 @@ test "a floor that the format can't reach is refused, unless busy blocks are all
   lenient = Standard(45.0, 45.0, allows_busy: true)
   made = survey_of(installed, [smooth, busy], lenient).release(plenty)
   expect made.outcomes.map(outcome => outcome.below_floor) == [0, 6]
+}
+
+// One way to ship a block: the bytes of patch that it takes, and the error that it leaves.
+data Way { price: Int, error: Int }
+
+// Keeping the block, replacing either half, and encoding afresh, which comes last.
+fn ways_to_ship(artwork: Tile, previous: Block) -> List<Way> {
+  recolored = fit.new_colors(artwork, previous.indexes).block
+  reindexed = fit.new_indexes(artwork, previous.colors).block
+  [previous, recolored, reindexed, fit.afresh(artwork).block].map(next => {
+    halves = Int(next.colors != previous.colors) + Int(next.indexes != previous.indexes)
+    Way { price: [0, 10, 18][halves], error: artwork.error_of(next) }
+  })
+}
+
+// The most error that a block may ship with, when busy blocks are allowed.
+fn allowed_error(ways: [Way], floor: Int) -> Int {
+  if ways.any(way => way.error <= floor) { floor } else { ways[3].error * 5 / 4 }
+}
+
+// Grainy artwork that has been brightened. Half of an old block is then often a little better than
+// a fresh encoding, so the tests put the floor just where each block can reach it.
+data Relighting { before: Painting, levels: Slight, good_enough: Shade }
+
+fn Relighting.installed(self) -> Build { first_build([paint(@before, noise_scale: 15)]) }
+
+fn Relighting.artwork(self) -> List<u8> {
+  var rng = random.new(@before.seed)
+  paint(@before, noise_scale: 15).map(sample => u8(min(255, sample + rng.below(2 * @levels + 1))))
+}
+
+fn Relighting.tiles(self) -> List<Tile> {
+  pixels = @artwork()
+  source = Picture { dimensions, depth: 4, samples: pixels }
+  List.filled_by(dimensions.block_count(), at => source.tile(at))
+}
+
+// The highest floor that each block can reach.
+fn Relighting.best_floors(self) -> List<F64> {
+  (tiles, installed) = (@tiles(), @installed())
+  List.filled_by(tiles.size, at => {
+    least = ways_to_ship(tiles[at], installed.blocks[at]).map(way => way.error).sorted()[0]
+    10.0 * (255.0 * 255.0 * 4.0 * F64(tiles[at].pixel_count()) / (F64(least) + 0.5)).log10()
+  })
+}
+
+fn smallest_budget(survey: Survey) -> Int {
+  _ = survey.release(0) catch OverBudget(refusal) { return refusal.needed }
+  panic("no patch is empty")
+}
+
+test "every block that can reach the floor is paid for, and ships at it" (
+  change: Relighting,
+  spare: Shade,
+) {
+  (installed, tiles) = (change.installed(), change.tiles())
+  for floor in change.best_floors() {
+    lenient = Standard(floor, F64(change.good_enough), allows_busy: true)
+    survey = survey_of(installed, [change.artwork()], lenient)
+    made = survey.release(smallest_budget(survey) + spare)
+
+    var needed = 73, busy_count = 0
+    for at, artwork in tiles {
+      ways = ways_to_ship(artwork, installed.blocks[at])
+      at_floor = lenient.floor.limit(artwork.pixel_count())
+      allowed = allowed_error(ways, at_floor)
+      expect artwork.error_of(made.build.blocks[at]) <= allowed
+      needed += ways.filter(way => way.error <= allowed).map(way => way.price).sorted()[0]
+      if allowed > at_floor { busy_count += 1 }
+    }
+
+    expect smallest_budget(survey) == needed
+    expect made.outcomes[0].below_floor == busy_count
+
+    var refused_count = 0
+    strict = survey_of(installed, [change.artwork()], Standard(floor, F64(change.good_enough)))
+    _ = strict.release(plenty) catch OutOfReach(refusal) { refused_count = refusal.block_count }
+    expect refused_count == busy_count
+  }
+}
+
+test "when no block is busy, allowing busy blocks changes nothing" (
+  change: Relighting,
+  spare: Shade,
+) {
+  (installed, artwork) = (change.installed(), change.artwork())
+  (floor, good_enough) =
+    (change.best_floors().sorted_by(floor => floor)[0], F64(change.good_enough))
+  strict = survey_of(installed, [artwork], Standard(floor, good_enough))
+  lenient = survey_of(installed, [artwork], Standard(floor, good_enough, allows_busy: true))
+  needed = smallest_budget(strict)
+  expect smallest_budget(lenient) == needed
+  for max_bytes in [needed, needed + spare, plenty] {
+    expect lenient.release(max_bytes) == strict.release(max_bytes)
+  }
 }
