@@ -11,11 +11,11 @@ pub fn Standard.new(floor: Decibels, good_enough: Decibels, allows_busy: Bool = 
   Standard { floor: Level(floor), good_enough: Level(good_enough), allows_busy }
 }
 
-// A busy block is one whose fresh encoding misses the floor. Its allowance depends on the artwork
-// alone, and not on the old block, so it can't grow from one release to the next.
-fn Standard.limit(self, pixels: Int, fresh: SquaredError) -> SquaredError {
-  floor = @floor.limit(pixels)
-  if @allows_busy and fresh > floor { min(fresh + fresh / 4, tile.max_error) } else { floor }
+// A busy block is one that no candidate brings to the floor. Its allowance comes from its fresh
+// encoding, and not from the old block, so it can't grow from one release to the next.
+fn Standard.allow_for_busy(self, offer: Offer) -> Offer {
+  if offer.is_reachable() or not @allows_busy { return offer }
+  Offer { ..offer, limit: min(offer.whole + offer.whole / 4, tile.max_error) }
 }
 
 // `offer` has the error of each of these blocks, and of the one that they would replace.
@@ -44,12 +44,8 @@ pub fn for_old_block(artwork: Tile, previous: Block, standard: Standard) -> Cand
     half = better(half, whole)
   }
 
-  limit = standard.limit(pixels, whole.error)
-  Candidates {
-    offer: Offer { keep: kept.error, half: half.error, whole: whole.error, limit },
-    half: half.block,
-    whole: whole.block,
-  }
+  offer = Offer { keep: kept.error, half: half.error, whole: whole.error, limit: floor }
+  Candidates { offer: standard.allow_for_busy(offer), half: half.block, whole: whole.block }
 }
 
 // For a block of a new texture, which the patch's layout carries whatever the budget.
@@ -57,8 +53,8 @@ pub fn for_new_block(artwork: Tile, standard: Standard) -> Candidates {
   claim result.offer.keep == artwork.error_of(result.whole)
   claim is_held_to(standard, result.offer, artwork, fit.afresh(artwork).error)
 
-  fresh = fit.afresh(artwork)
-  settled(fresh, standard.limit(artwork.pixel_count(), fresh.error))
+  found = settled(fit.afresh(artwork), standard.floor.limit(artwork.pixel_count()))
+  Candidates { ..found, offer: standard.allow_for_busy(found.offer) }
 }
 
 // Offers nothing that's worth paying for.

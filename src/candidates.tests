@@ -28,8 +28,16 @@ test "an offer has its candidates' true errors" (channels: [Row; channel_count],
   expect found.half.colors == previous.colors or found.half.indexes == previous.indexes
 }
 
+// The limit of a block with these errors, when the floor is at an error of 416.
+fn limit_of(allows_busy: Bool, keep: SquaredError, half: SquaredError, whole: SquaredError) -> Int {
+  Standard(40.0, 50.0, allows_busy).allow_for_busy(Offer { keep, half, whole, limit: 416 }).limit
+}
+
 test "only a busy block gets an allowance, and only if that's asked for" {
-  expect Standard(40.0, 50.0).limit(16, 1000) == 416
-  expect Standard(40.0, 50.0, allows_busy: true).limit(16, 416) == 416
-  expect Standard(40.0, 50.0, allows_busy: true).limit(16, 1000) == 1250
+  expect limit_of(false, 1000, 1000, 1000) == 416
+  expect limit_of(true, 1000, 1000, 416) == 416
+  expect limit_of(true, 1000, 416, 1000) == 416
+  expect limit_of(true, 416, 1000, 1000) == 416
+  expect limit_of(true, 1000, 1000, 1000) == 1250
+  expect limit_of(true, 417, 417, 1000) == 1250
 }
