@@ -1,17 +1,17 @@
 # Notes
 
 ## Open questions
-- **What does the quality floor apply to?** SPEC.md doesn't say. Here it's a PSNR that every 4x4 block has to reach, since an average over a texture would let a small, important change go unshipped.
-- **What if the format can't hold a block at the floor, whatever the budget?** Here the update is refused. With `--allow-busy`, such a block may instead have a quarter more squared error (about 1 dB) than its best candidate.
-- **Is "good enough" the same as the floor?** Here it's a second, higher level. Old blocks that reach it are always kept, and those between the two compete for the budget.
+None.
 
 ## Rules that must always hold
 1. Applying the patch to the old build gives exactly the new build's bytes.
 2. The patch file is never larger than the budget.
-3. No block ships below the quality floor, unless the team has allowed that for blocks that can't reach it. Error is measured against the current artwork, however many releases a block has been kept for.
+3. No block ships below the quality floor if keeping it, replacing half or encoding afresh would reach it, even if its artwork hasn't changed. Any other block is busy, and ships only with `--allow-busy`. Error is measured against the current artwork, however many releases a block has been kept for.
 4. If the floor can't fit the budget, the command says so and writes nothing. It never says so when some choice among the candidates would fit.
-5. The budget goes where error falls most, across all textures. Nobody downloads a block that's no better than the one they have.
+5. The floor is paid for first, and the rest of the budget goes where error falls most, across all textures. Nobody downloads a block that's no better than the one they have.
 6. A damaged patch, or one for another build, never gives a player a wrong build.
+7. A busy block has at most a quarter more squared error than its fresh encoding.
+8. When no block is busy, `--allow-busy` changes nothing: not the build, the patch, the report or a refusal.
 
 ## Other rules
 - Error counts red, green, blue and alpha equally, even where a pixel is transparent, since games keep other data in alpha. A picture without alpha is opaque, and still counts as four channels. Pixels past a picture's edge don't count.

@@ -32,7 +32,11 @@ data UpdateOptions {
   budget: ByteCount,             // the largest patch, such as 5000, 64KiB or 2MB
   floor: Decibels,               // the PSNR that every block has to reach
   good_enough: Decibels = 45.0,  // always keep an old block that reaches this and the floor
-  allow_busy: Bool,              // ship blocks that miss the floor even when encoded afresh
+
+  // ship blocks that miss the floor whether kept, half replaced or encoded afresh,
+  // with at most a quarter more squared error than their fresh encoding;
+  // every other block still has to reach the floor
+  allow_busy: Bool,
 }
 
 data ByteCount { bytes: Int }

@@ -29,6 +29,8 @@ expect_text err 'no such file or folder'
 
 expect_exit 0 "$PROGRAM" --help
 expect_text out usage
+expect_exit 0 "$PROGRAM" update --help
+expect_text out 'whether kept, half replaced or encoded afresh'
 
 # At 36 dB the demo has 332 busy blocks, and --allow-busy excuses no others.
 python3 "$(dirname "$0")/../demo/paint.py" .
