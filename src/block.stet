@@ -34,6 +34,8 @@ pub inline fn pack_indexes(indexes: Row) -> u64 {
 }
 
 pub inline fn unpack_indexes(packed: u64) -> [Index; area] {
+  claim every k in 0..area { result[k] == index_of(packed, k) }
+
   var bytes = [u8(0); area], indexes: [Index; area] = [0; area]
   bytes.store_le64(0, spread_nibbles(u32.wrap(packed)))
   bytes.store_le64(8, spread_nibbles(u32(packed >> 32)))
@@ -67,6 +69,10 @@ inline fn blend(start: u8, end: u8, index: Index) -> u8 {
 
 // Returns the pixels that a player sees.
 pub inline fn Block.decode(self) -> [Row; channel_count] {
+  claim every channel in 0..channel_count {
+    every k in 0..area { result[channel][k] == @shown(k, channel) }
+  }
+
   indexes = unpack_indexes(@indexes)
   var channels = [[u8(0); area]; channel_count]
   for channel in 0..channel_count {
@@ -75,4 +81,21 @@ pub inline fn Block.decode(self) -> [Row; channel_count] {
   }
 
   channels
+}
+
+// ## The format, as the claims describe it
+
+// One channel of the kth pixel.
+pub spec fn Block.shown(self, k: Int, channel: Int) -> Int {
+  require 0 <= k < 16, 0 <= channel < 4
+
+  (start, end) = (@colors.le_bytes()[channel], @colors.le_bytes()[4 + channel])
+  index = index_of(@indexes, k)
+  (start * (15 - index) + end * index + 7) / 15
+}
+
+spec fn index_of(indexes: u64, k: Int) -> Int {
+  require 0 <= k < 16
+
+  Int((indexes >> (4 * k)) & 15)
 }

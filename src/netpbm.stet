@@ -14,9 +14,6 @@ data Header { width: Int, height: Int, depth: Int, max_value: Int }
 
 pub fn read(file: [u8]) -> Picture fails Unreadable {
   claim never panics
-  claim if succeeds {
-    result.samples.size == result.dimensions.width * result.dimensions.height * result.depth
-  }
 
   var scanner = Scanner { rest: file }
   header = match scanner.word() {

@@ -33,8 +33,15 @@ pub fn Dimensions.pixels_in(self, position: Size) -> Int {
 pub type Depth = Int where 3 <= it <= channel_count
 
 pub data Picture { dimensions: Dimensions, depth: Depth, samples: [u8] }
+  where samples.size == dimensions.width * dimensions.height * depth
 
 pub inline fn Picture.tile(self, position: Size) -> Tile {
+  proved require position < @dimensions.block_count()
+
+  claim never panics
+  claim @is_cut_at(@dimensions.corner_of(position), result)
+  claim result.pixel_count() == @dimensions.pixels_in(position)
+
   (left, top) = @dimensions.corner_of(position)
   (columns, rows) = @dimensions.extent_of(position)
 
@@ -47,6 +54,14 @@ pub inline fn Picture.tile(self, position: Size) -> Tile {
 }
 
 inline fn Picture.gather(self, left: Int, top: Int, columns: Int, rows: Int, depth: Depth) -> Tile {
+  proved require 0 <= left and 0 <= top and depth == @depth
+  proved require columns == min(side, @dimensions.width - left) and columns > 0
+  proved require rows == min(side, @dimensions.height - top) and rows > 0
+
+  claim never panics
+  claim @is_cut_at((left, top), result)
+  claim result.pixel_count() == columns * rows
+
   var artwork = Tile { channels: [[255; area]; channel_count], visible: [0; area] }
   for y in 0..rows {
     start = ((top + y) * @dimensions.width + left) * depth
@@ -87,4 +102,34 @@ pub simd fn render(dimensions: Dimensions, blocks: [Block]) -> List<u8> {
   }
 
   samples
+}
+
+// ## A picture's pixels, as the claims describe them
+
+// Whether the tile has the 4x4 pixels that start at this corner, and hides those past an edge.
+spec fn Picture.is_cut_at(self, corner: (Int, Int), artwork: Tile) -> Bool {
+  every k in 0..16 {
+    (x, y) = (corner.0 + k % 4, corner.1 + k / 4)
+    if x < @dimensions.width and y < @dimensions.height {
+      artwork.visible[k] != 0
+        and every channel in 0..4 { artwork.channels[channel][k] == @sample(x, y, channel) }
+    } else {
+      artwork.visible[k] == 0
+    }
+  }
+}
+
+spec fn Picture.sample(self, x: Int, y: Int, channel: Int) -> u8? {
+  if channel >= @depth { return 255 }
+  @samples.get((y * @dimensions.width + x) * @depth + channel)
+}
+
+// No pixel goes unmeasured: each is in the block that the order of rows gives it.
+pub proof fn every_pixel_has_a_block(source: Picture, x: Size, y: Size) {
+  require x < source.dimensions.width, y < source.dimensions.height
+
+  spec dimensions = source.dimensions
+  spec position = y / 4 * ((dimensions.width + 3) / 4) + x / 4
+  claim position < dimensions.block_count()
+  claim dimensions.corner_of(position) == (x - x % 4, y - y % 4)
 }
