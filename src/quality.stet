@@ -11,9 +11,13 @@ const peak_per_pixel = 255 * 255 * channel_count
 pub type Level { limits: [SquaredError; area + 1] }
 
 pub fn Level.new(decibels: Decibels) -> Level {
+  claim every pixels in 1..=16 { is_limit_for(decibels, pixels, result.limit(pixels)) }
+
   ratio = F64(10).pow(decibels / 10.0)
   var limits: [SquaredError; area + 1] = [0; area + 1]
   for pixels in 1..=area {
+    invariant every done in 1..pixels { is_limit_for(decibels, done, limits[done]) }
+
     limit = (F64(pixels * peak_per_pixel) / ratio).to_int() else panic("the ratio is at least 1")
     limits[pixels] = u32(limit)
   }
@@ -22,6 +26,16 @@ pub fn Level.new(decibels: Decibels) -> Level {
 }
 
 pub fn Level.limit(self, pixels: Int) -> SquaredError { @limits[pixels] }
+
+// Whether this is the most error that reaches the PSNR, give or take a float's rounding. That's
+// the most for which the peak signal is at least 10^(decibels / 10) times the error.
+spec fn is_limit_for(decibels: Decibels, pixels: Int, limit: SquaredError) -> Bool {
+  require 1 <= pixels <= 16
+
+  (peak, ratio) = (F64(255 * 255 * 4 * pixels), F64(10).pow(decibels / 10.0))
+  if not (1.0 <= ratio <= 1e50) { return true }
+  F64(limit) * ratio <= peak + 1e-8 and (F64(limit) + 1.0) * ratio >= peak - 1e-8
+}
 
 // How close a texture is to its artwork. A PSNR is infinite where there's no error.
 pub data Summary { overall: F64, worst_block: F64, worst_corner: (Int, Int) }
