@@ -26,12 +26,25 @@ pub type Build { pub readonly textures: List<Texture>, pub readonly blocks: List
       and texture.end - texture.start == texture.dimensions.block_count()
   }
 
+  // Each block belongs to exactly one texture.
+  claim every i, texture in @textures { texture.start == end_of(@textures[..i]) }
+  claim @blocks.size == end_of(@textures)
+
+  claim every j in 0..@textures.size {
+    every i in 0..j { @textures[i].name < @textures[j].name }
+  }
+
+spec fn end_of(textures: [Texture]) -> Int { textures.last()?.end else 0 }
+
 pub fn Build.new() -> Build { Build { textures: [], blocks: [] } }
 
 pub fn Build.blocks_of(self, texture: Texture) -> [Block] { @blocks[texture.start..texture.end] }
 
 // Returns the position of the texture with this name and size.
 pub fn Build.find(self, name: Str, dimensions: Dimensions) -> Size? {
+  claim result
+    == @textures.find_where(texture => texture.name == name and texture.dimensions == dimensions)
+
   position = @textures.partition_point(texture => texture.name < name)
   found = try @textures.get(position)
   if found.name == name and found.dimensions == dimensions { position } else { none }
@@ -45,6 +58,10 @@ pub fn Build.can_add(self, name: Str) -> Bool {
 
 pub fn Build.add(edit self, name: Str, dimensions: Dimensions, blocks: [Block]) {
   require blocks.size == dimensions.block_count()
+
+  claim @blocks == old @blocks + blocks
+  claim @textures
+    == old @textures + [Texture { name, dimensions, start: old @blocks.size, end: @blocks.size }]
 
   if not @can_add(name) { panic("a texture's name is out of order") }
   start = @blocks.size
