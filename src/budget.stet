@@ -77,6 +77,11 @@ pub spec fn meets_limits(offers: [Offer], plan: [Choice]) -> Bool {
     and every position, offer in offers { offer.error(plan[position]) <= offer.limit }
 }
 
+// Whether the choice is within the limit, and sends nothing that's no better than the old block.
+pub spec fn Offer.is_good(self, choice: Choice) -> Bool {
+  @error(choice) <= @limit and (choice is :keep or @error(choice) < @keep)
+}
+
 fn cheapest_choice(offer: Offer) -> Choice {
   if offer.keep <= offer.limit { :keep } else if offer.half <= offer.limit { :half } else { :whole }
 }

@@ -50,6 +50,12 @@ pub fn Build.find(self, name: Str, dimensions: Dimensions) -> Size? {
   if found.name == name and found.dimensions == dimensions { position } else { none }
 }
 
+// The block that players have at one position of a texture, if they have it at this size.
+pub spec fn Build.block_at(self, name: Str, dimensions: Dimensions, position: Int) -> Block? {
+  texture = @textures[try @find(name, dimensions)]
+  @blocks.get(texture.start + position)
+}
+
 // Names have to rise, which also keeps them distinct.
 pub fn Build.can_add(self, name: Str) -> Bool {
   last = @textures.last() else return true

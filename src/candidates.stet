@@ -1,13 +1,15 @@
 // What could be shipped for one block. Every candidate is measured against the current artwork.
 import ./block { Block }
-import ./budget { Offer }
+import ./budget { Choice, Offer }
 import ./fit { Fit }
 import ./quality { Decibels, Level }
 import ./tile { SquaredError, Tile }
 
-pub type Standard { pub readonly floor: Level, good_enough: Level, allows_busy: Bool }
+pub type Standard { pub readonly floor: Level, good_enough: Level, pub readonly allows_busy: Bool }
 
 pub fn Standard.new(floor: Decibels, good_enough: Decibels, allows_busy: Bool = false) -> Standard {
+  claim result.floor == Level(floor) and result.allows_busy == allows_busy
+
   Standard { floor: Level(floor), good_enough: Level(good_enough), allows_busy }
 }
 
@@ -29,6 +31,7 @@ pub fn for_old_block(artwork: Tile, previous: Block, standard: Standard) -> Cand
   claim result.half.colors == previous.colors or result.half.indexes == previous.indexes
   claim standard.allows_busy or result.offer.limit == standard.floor.limit(artwork.pixel_count())
   claim is_held_to(standard, result.offer, artwork, best_error(artwork, previous))
+  claim standard.is_true_offer(artwork, previous, previous, result)
 
   pixels = artwork.pixel_count()
   kept = fit.measure(artwork, previous)
@@ -52,6 +55,7 @@ pub fn for_old_block(artwork: Tile, previous: Block, standard: Standard) -> Cand
 pub fn for_new_block(artwork: Tile, standard: Standard) -> Candidates {
   claim result.offer.keep == artwork.error_of(result.whole)
   claim is_held_to(standard, result.offer, artwork, fit.afresh(artwork).error)
+  claim standard.is_true_offer(artwork, none, result.whole, result)
 
   found = settled(fit.afresh(artwork), standard.floor.limit(artwork.pixel_count()))
   Candidates { ..found, offer: standard.allow_for_busy(found.offer) }
@@ -85,6 +89,66 @@ spec fn is_held_to(standard: Standard, offer: Offer, artwork: Tile, best: Int) -
   floor = standard.floor.limit(artwork.pixel_count())
   if best <= floor { return offer.is_reachable() and offer.limit == floor }
   offer.is_reachable() == standard.allows_busy and 4 * offer.limit <= 5 * fit.afresh(artwork).error
+}
+
+// Whether the offer has the errors of these very blocks, and the right limit. `kept` is what ships
+// if nothing is bought, and `previous` is none for a block of a new texture.
+pub spec fn Standard.is_true_offer(
+  self,
+  artwork: Tile,
+  previous: Block?,
+  kept: Block,
+  found: Candidates,
+) -> Bool {
+  opaque
+
+  offer = found.offer
+  offer.keep == artwork.error_of(kept)
+    and offer.half == artwork.error_of(found.half)
+    and offer.whole == artwork.error_of(found.whole)
+    and (previous is none or previous == kept)
+    and is_held_to(self, offer, artwork, least_error(artwork, previous))
+}
+
+spec fn least_error(artwork: Tile, previous: Block?) -> Int {
+  if previous is some(had) { best_error(artwork, had) } else { fit.afresh(artwork).error }
+}
+
+pub spec fn Standard.is_busy(self, artwork: Tile, previous: Block?) -> Bool {
+  least_error(artwork, previous) > @floor.limit(artwork.pixel_count())
+}
+
+// Whether a release may have this block, by rules 3, 5 and 7 of NOTES.md.
+pub spec fn Standard.allows(self, artwork: Tile, previous: Block?, shipped: Block) -> Bool {
+  opaque
+
+  error = artwork.error_of(shipped)
+  if previous is some(had) and shipped != had and error >= artwork.error_of(had) { return false }
+  if not @is_busy(artwork, previous) { return error <= @floor.limit(artwork.pixel_count()) }
+  @allows_busy and 4 * error <= 5 * fit.afresh(artwork).error
+}
+
+// A choice that's good by the numbers in an offer gives a block that's good by its pixels.
+pub proof fn good_choice_is_allowed(
+  standard: Standard,
+  artwork: Tile,
+  previous: Block?,
+  kept: Block,
+  found: Candidates,
+  choice: Choice,
+) {
+  require standard.is_true_offer(artwork, previous, kept, found)
+  require found.offer.is_good(choice)
+
+  claim standard.allows(artwork, previous, found.chosen(kept, choice))
+}
+
+pub spec fn Candidates.chosen(self, kept: Block, choice: Choice) -> Block {
+  match choice {
+    :keep => kept
+    :half => @half
+    :whole => @whole
+  }
 }
 
 // Allowing busy blocks changes nothing about a block that isn't busy.

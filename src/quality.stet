@@ -25,7 +25,11 @@ pub fn Level.new(decibels: Decibels) -> Level {
   Level { limits }
 }
 
-pub fn Level.limit(self, pixels: Int) -> SquaredError { @limits[pixels] }
+pub fn Level.limit(self, pixels: Int) -> SquaredError {
+  require 0 <= pixels <= area
+
+  @limits[pixels]
+}
 
 // Whether this is the most error that reaches the PSNR, give or take a float's rounding. That's
 // the most for which the peak signal is at least 10^(decibels / 10) times the error.

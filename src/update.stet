@@ -4,7 +4,7 @@ import parallel
 import ./block { Block }
 import ./budget { Choice, Offer, OverBudget }
 import ./build { Build, Texture }
-import ./candidates { Standard }
+import ./candidates { Candidates, Standard }
 import ./patch
 import ./picture { Picture }
 import ./quality { Summary }
@@ -17,9 +17,26 @@ pub type Survey {
   unedited: Build,
   offers: List<Offer> = [],
   replacements: List<Replacements> = [],
+
+  // What has been added, for the claims to measure against.
+  pub readonly sources: ProofOnly<List<Source>> = proof_only([]),
 }
+  claim @offers.size == @unedited.blocks.size and @replacements.size == @offers.size
+  claim has_textures_for(@unedited, @sources)
+
+  // Each offer was measured on the pixels that its block stands for.
+  claim every i, source in @sources {
+    every at in 0..source.block_count() {
+      position = @unedited.textures[i].start + at
+      (artwork, had) = (source.picture.tile(at), source.old_block(@previous, at))
+      found = @replacements[position].with_offer(@offers[position])
+      @standard.is_true_offer(artwork, had, @unedited.blocks[position], found)
+    }
+  }
 
 data Replacements { half: Block, whole: Block }
+
+pub data Source { name: Text, picture: Picture }
 
 pub data Release { build: Build, patch: List<u8>, outcomes: List<Outcome> }
 
@@ -38,11 +55,17 @@ pub data Outcome {
 pub data OutOfReach { block_count: Size, texture: Text, best: Summary }
 
 pub fn Survey.new(previous: Build, standard: Standard) -> Survey {
+  claim result.previous == previous and result.standard == standard and result.sources.is_empty()
+
   Survey { previous, standard, unedited: Build.new() }
 }
 
 // Textures have to be added in the order of their names.
 pub fn Survey.add(edit self, name: Str, source: Picture) {
+  claim @sources == old @sources + [Source { name, picture: source }]
+  claim @previous == old @previous and @standard == old @standard
+
+  @sources = proof_only(@sources + [Source { name, picture: source }])
   (count, standard) = (source.dimensions.block_count(), @standard)
   if @previous.find(name, source.dimensions) is some(position) {
     old_blocks = @previous.blocks_of(@previous.textures[position])
@@ -51,18 +74,23 @@ pub fn Survey.add(edit self, name: Str, source: Picture) {
       at => candidates.for_old_block(source.tile(at), old_blocks[at], standard),
     )
     @unedited.add(name, source.dimensions, old_blocks)
-    @record(found)
+    record(found, edit @offers, edit @replacements)
   } else {
     found = parallel.filled_by(count, at => candidates.for_new_block(source.tile(at), standard))
     @unedited.add(name, source.dimensions, found.map(options => options.whole))
-    @record(found)
+    record(found, edit @offers, edit @replacements)
   }
 }
 
-fn Survey.record(edit self, found: [candidates.Candidates]) {
+fn record(found: [Candidates], edit offers: List<Offer>, edit replacements: List<Replacements>) {
+  claim offers == old offers + found.map(options => options.offer)
+  claim replacements
+    == old replacements
+      + found.map(options => Replacements { half: options.half, whole: options.whole })
+
   for options in found {
-    @offers.push(options.offer)
-    @replacements.push(Replacements { half: options.half, whole: options.whole })
+    offers.push(options.offer)
+    replacements.push(Replacements { half: options.half, whole: options.whole })
   }
 }
 
@@ -72,6 +100,11 @@ pub fn Survey.release(self, max_bytes: Int) -> Release fails OutOfReach | OverBu
   claim if succeeds { result.patch.size <= max_bytes }
   claim if succeeds { patch.apply(@previous, result.patch) == result.build }
 
+  // The build has just the textures that were added, and each of their blocks meets the standard.
+  claim if succeeds {
+    has_textures_for(result.build, @sources) and @is_met_by(result.build)
+  }
+
   if @out_of_reach() is some(refusal) { fail refusal }
 
   overhead = patch.overhead(@previous, @unedited)
@@ -80,6 +113,7 @@ pub fn Survey.release(self, max_bytes: Int) -> Release fails OutOfReach | OverBu
   }
 
   next = @build_with(choices)
+  proof good_choices_meet_the_standard(self, choices, next)
   file = patch.between(@previous, next)
 
   // A bad patch would reach every player, so the real bytes are checked each time.
@@ -104,6 +138,10 @@ fn Survey.out_of_reach(self) -> OutOfReach? {
 }
 
 fn Survey.build_with(self, choices: [Choice]) -> Build {
+  require choices.size == @offers.size
+
+  claim @gives(choices, result)
+
   var next = copy @unedited
   next.edit_blocks((edit blocks) => {
     for position, choice in choices {
@@ -134,5 +172,73 @@ fn Survey.outcome(self, texture: Texture, all_choices: [Choice]) -> Outcome {
     wholes: choices.count(choice => choice is :whole),
     below_floor,
     quality: quality.summarize(texture.dimensions, at => offers[at].error(choices[at])),
+  }
+}
+
+// ## A release, as the claims describe it
+
+spec fn has_textures_for(release: Build, sources: [Source]) -> Bool {
+  release.textures.size == sources.size and every i, source in sources {
+    texture = release.textures[i]
+    texture.name == source.name and texture.dimensions == source.picture.dimensions
+  }
+}
+
+spec fn Survey.is_met_by(self, release: Build) -> Bool {
+  require has_textures_for(release, @sources)
+
+  every i, source in @sources {
+    every at in 0..source.block_count() {
+      shipped = release.blocks[release.textures[i].start + at]
+      @standard.allows(source.picture.tile(at), source.old_block(@previous, at), shipped)
+    }
+  }
+}
+
+spec fn Source.block_count(self) -> Int { @picture.dimensions.block_count() }
+
+spec fn Source.old_block(self, previous: Build, at: Int) -> Block? {
+  previous.block_at(@name, @picture.dimensions, at)
+}
+
+spec fn Replacements.with_offer(self, offer: Offer) -> Candidates {
+  Candidates { offer, half: @half, whole: @whole }
+}
+
+// Whether the build has the block that each choice stands for.
+spec fn Survey.gives(self, choices: [Choice], next: Build) -> Bool {
+  next.textures == @unedited.textures
+    and choices.size == @offers.size
+    and every position, choice in choices {
+      found = @replacements[position].with_offer(@offers[position])
+      next.blocks[position] == found.chosen(@unedited.blocks[position], choice)
+    }
+}
+
+proof fn good_choices_meet_the_standard(survey: Survey, choices: [Choice], next: Build) {
+  require survey.gives(choices, next)
+  require every position, offer in survey.offers { offer.is_good(choices[position]) }
+
+  claim survey.is_met_by(next)
+
+  prove every i, source in survey.sources {
+    every at in 0..source.block_count() {
+      shipped = next.blocks[next.textures[i].start + at]
+      survey.standard.allows(
+        source.picture.tile(at),
+        source.old_block(survey.previous, at),
+        shipped,
+      )
+    }
+  } by {
+    spec position = next.textures[i].start + at
+    candidates.good_choice_is_allowed(
+      survey.standard,
+      source.picture.tile(at),
+      source.old_block(survey.previous, at),
+      survey.unedited.blocks[position],
+      survey.replacements[position].with_offer(survey.offers[position]),
+      choices[position],
+    )
   }
 }
