@@ -56,6 +56,15 @@ pub spec fn Build.block_at(self, name: Str, dimensions: Dimensions, position: In
   @blocks.get(texture.start + position)
 }
 
+// The position of the texture that a block belongs to.
+pub spec fn Build.owner_of(self, position: Int) -> Int {
+  require 0 <= position < @blocks.size
+
+  claim 0 <= result < @textures.size and @textures[result].start <= position < @textures[result].end
+
+  @textures.find_where(texture => position < texture.end) else 0
+}
+
 // Names have to rise, which also keeps them distinct.
 pub fn Build.can_add(self, name: Str) -> Bool {
   last = @textures.last() else return true

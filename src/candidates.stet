@@ -107,6 +107,7 @@ pub spec fn Standard.is_true_offer(
     and offer.half == artwork.error_of(found.half)
     and offer.whole == artwork.error_of(found.whole)
     and (previous is none or previous == kept)
+    and (offer.least_error() > @floor.limit(artwork.pixel_count())) == @is_busy(artwork, previous)
     and is_held_to(self, offer, artwork, least_error(artwork, previous))
 }
 

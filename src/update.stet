@@ -1,5 +1,7 @@
 // Makes the next release. A survey gathers the candidates for every texture, and only then shares
 // out the budget.
+part proofs/update
+
 import parallel
 import ./block { Block }
 import ./budget { Choice, Offer, OverBudget }
@@ -105,6 +107,21 @@ pub fn Survey.release(self, max_bytes: Int) -> Release fails OutOfReach | OverBu
     has_textures_for(result.build, @sources) and @is_met_by(result.build)
   }
 
+  // A release is refused for just two reasons, and the report owns up to every busy block.
+  claim (fails OutOfReach { .. }) == (not @standard.allows_busy and @has_busy_block())
+  claim if not fails OutOfReach { .. } {
+    least = patch.overhead(@previous, @unedited) + budget.least_price(@offers)
+    if least <= max_bytes { succeeds } else { fails OverBudget { needed } and needed == least }
+  }
+
+  claim if succeeds {
+    result.outcomes.size == @sources.size and every i, source in @sources {
+      result.outcomes[i].name == source.name
+        and result.outcomes[i].below_floor == @busy_count(source)
+    }
+  }
+
+  proof only_busy_blocks_are_out_of_reach(self)
   if @out_of_reach() is some(refusal) { fail refusal }
 
   overhead = patch.overhead(@previous, @unedited)
@@ -122,10 +139,16 @@ pub fn Survey.release(self, max_bytes: Int) -> Release fails OutOfReach | OverBu
   if patched != next { panic("the patch doesn't give the new build") }
 
   outcomes = next.textures.map(texture => @outcome(texture, choices))
+  prove every i, source in @sources { outcomes[i].below_floor == @busy_count(source) } by {
+    only_busy_blocks_are_below_the_floor(self, choices, i)
+  }
+
   Release { build: next, patch: file, outcomes }
 }
 
 fn Survey.out_of_reach(self) -> OutOfReach? {
+  claim (result is none) == @offers.all(offer => offer.is_reachable())
+
   block_count = @offers.count(offer => not offer.is_reachable())
   if block_count == 0 { return none }
 
@@ -157,9 +180,17 @@ fn Survey.build_with(self, choices: [Choice]) -> Build {
 }
 
 fn Survey.outcome(self, texture: Texture, all_choices: [Choice]) -> Outcome {
+  require texture.end - texture.start == texture.dimensions.block_count()
+
+  claim result.name == texture.name
+  claim result.below_floor == @count_below_floor(texture, all_choices)
+
   (choices, offers) = (all_choices[texture.start..texture.end], @offers[texture.start..texture.end])
   var below_floor: Size = 0
   for at, choice in choices {
+    invariant below_floor
+      == range_list(0, at).count(done => @is_below_floor(texture, all_choices, done))
+
     floor = @standard.floor.limit(texture.dimensions.pixels_in(at))
     if offers[at].error(choice) > floor { below_floor += 1 }
   }
@@ -195,6 +226,33 @@ spec fn Survey.is_met_by(self, release: Build) -> Bool {
   }
 }
 
+spec fn Survey.is_busy(self, source: Source, at: Int) -> Bool {
+  0 <= at < source.block_count()
+    and @standard.is_busy(source.picture.tile(at), source.old_block(@previous, at))
+}
+
+spec fn Survey.has_busy_block(self) -> Bool {
+  any source in @sources {
+    any at in 0..source.block_count() { @is_busy(source, at) }
+  }
+}
+
+spec fn Survey.busy_count(self, source: Source) -> Int {
+  range_list(0, source.block_count()).count(at => @is_busy(source, at))
+}
+
+spec fn Survey.count_below_floor(self, texture: Texture, choices: [Choice]) -> Int {
+  range_list(0, texture.dimensions.block_count()).count(at => @is_below_floor(texture, choices, at))
+}
+
+spec fn Survey.is_below_floor(self, texture: Texture, choices: [Choice], at: Int) -> Bool {
+  position = texture.start + at
+  0 <= at < texture.dimensions.block_count()
+    and @offers.get(position) is some(offer)
+    and choices.get(position) is some(choice)
+    and offer.error(choice) > @standard.floor.limit(texture.dimensions.pixels_in(at))
+}
+
 spec fn Source.block_count(self) -> Int { @picture.dimensions.block_count() }
 
 spec fn Source.old_block(self, previous: Build, at: Int) -> Block? {
@@ -213,32 +271,4 @@ spec fn Survey.gives(self, choices: [Choice], next: Build) -> Bool {
       found = @replacements[position].with_offer(@offers[position])
       next.blocks[position] == found.chosen(@unedited.blocks[position], choice)
     }
-}
-
-proof fn good_choices_meet_the_standard(survey: Survey, choices: [Choice], next: Build) {
-  require survey.gives(choices, next)
-  require every position, offer in survey.offers { offer.is_good(choices[position]) }
-
-  claim survey.is_met_by(next)
-
-  prove every i, source in survey.sources {
-    every at in 0..source.block_count() {
-      shipped = next.blocks[next.textures[i].start + at]
-      survey.standard.allows(
-        source.picture.tile(at),
-        source.old_block(survey.previous, at),
-        shipped,
-      )
-    }
-  } by {
-    spec position = next.textures[i].start + at
-    candidates.good_choice_is_allowed(
-      survey.standard,
-      source.picture.tile(at),
-      source.old_block(survey.previous, at),
-      survey.unedited.blocks[position],
-      survey.replacements[position].with_offer(survey.offers[position]),
-      choices[position],
-    )
-  }
 }

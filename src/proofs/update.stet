@@ -1,0 +1,73 @@
+// Carries what's known of each offer over to the pixels that it was measured on.
+part of update
+
+proof fn good_choices_meet_the_standard(survey: Survey, choices: [Choice], next: Build) {
+  require survey.gives(choices, next)
+  require every position, offer in survey.offers { offer.is_good(choices[position]) }
+
+  claim survey.is_met_by(next)
+
+  prove every i, source in survey.sources {
+    every at in 0..source.block_count() {
+      shipped = next.blocks[next.textures[i].start + at]
+      survey.standard.allows(
+        source.picture.tile(at),
+        source.old_block(survey.previous, at),
+        shipped,
+      )
+    }
+  } by {
+    spec position = next.textures[i].start + at
+    candidates.good_choice_is_allowed(
+      survey.standard,
+      source.picture.tile(at),
+      source.old_block(survey.previous, at),
+      survey.unedited.blocks[position],
+      survey.replacements[position].with_offer(survey.offers[position]),
+      choices[position],
+    )
+  }
+}
+
+proof fn only_busy_blocks_are_out_of_reach(survey: Survey) {
+  claim survey.offers.all(offer => offer.is_reachable())
+    == (survey.standard.allows_busy or not survey.has_busy_block())
+
+  if survey.offers.find_where(offer => not offer.is_reachable()) is some(position) {
+    spec i = survey.unedited.owner_of(position)
+    offer_shows_if_busy(survey, i, position - survey.unedited.textures[i].start)
+  } else if not survey.standard.allows_busy {
+    prove every i, source in survey.sources {
+      every at in 0..source.block_count() { not survey.is_busy(source, at) }
+    } by {
+      offer_shows_if_busy(survey, i, at)
+    }
+  }
+}
+
+proof fn only_busy_blocks_are_below_the_floor(survey: Survey, choices: [Choice], i: Int) {
+  require 0 <= i < survey.sources.size
+  require budget.meets_limits(survey.offers, choices)
+
+  spec texture = survey.unedited.textures[i]
+  claim survey.count_below_floor(texture, choices) == survey.busy_count(survey.sources[i])
+
+  prove every at in 0..survey.sources[i].block_count() {
+    survey.is_below_floor(texture, choices, at) == survey.is_busy(survey.sources[i], at)
+  } by {
+    offer_shows_if_busy(survey, i, at)
+  }
+}
+
+proof fn offer_shows_if_busy(survey: Survey, i: Int, at: Int) {
+  require 0 <= i < survey.sources.size, 0 <= at < survey.sources[i].block_count()
+
+  spec source = survey.sources[i]
+  spec offer = survey.offers[survey.unedited.textures[i].start + at]
+  spec floor = survey.standard.floor.limit(source.picture.dimensions.pixels_in(at))
+  claim if survey.is_busy(source, at) {
+    offer.least_error() > floor and offer.is_reachable() == survey.standard.allows_busy
+  } else {
+    offer.limit == floor and offer.is_reachable()
+  }
+}
