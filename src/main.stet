@@ -10,7 +10,7 @@ import ./budget { OverBudget }
 import ./build { Build }
 import ./candidates { Standard }
 import ./patch
-import ./quality { Decibels }
+import ./quality { Decibels, Level }
 import ./report
 import ./update { OutOfReach, Survey }
 
@@ -112,6 +112,13 @@ fn make_update(art: cli.File, options: UpdateOptions) {
 
   claim never uses files except [files.read, save_build, io.save]
 
+  // The release is made on the terms that were asked for.
+  claim before Survey.release(asked, limit) {
+    limit == options.budget.bytes
+      and asked.standard.floor == Level(options.floor)
+      and asked.standard.allows_busy == options.allow_busy
+  }
+
   check_apart(options.out, options.patch)
   for output in [options.out, options.patch] {
     for input in [art, options.previous] { check_apart(output, input) }
@@ -140,6 +147,10 @@ fn make_update(art: cli.File, options: UpdateOptions) {
 
 // The output may be the old build itself, which is then replaced whole or not at all.
 fn apply(file: cli.File, patch_file: cli.File, out: cli.File) {
+  // Nothing is written but a build that has passed the patch's checks.
+  claim before save_build(saved, _) { last patch.apply returned made and saved == made }
+  claim never uses files except [files.read, save_build]
+
   check_apart(out, patch_file)
   (previous, contents) = (load_build(file), io.read(patch_file.path()))
   next = patch.apply(previous, contents) catch refusal {

@@ -247,6 +247,19 @@ test "a block is brought up to the floor even if its artwork hasn't changed" wit
   })
 }
 
+test "a block that's good enough is kept, even with budget to spare" with scenarios {
+  with_relit_block(() => {
+    expect run_update("--budget 1kB --floor 30 --good-enough 31").stdout.starts_with("t: 1 kept")
+    for options in [
+      "--floor 30",
+      "--floor 30 --good-enough 31.1",
+      "--floor 31.8 --good-enough 30",
+    ] {
+      expect run_update("--budget 1kB {options}").stdout == "{half_sent}patch: 83 of 1000 bytes\n"
+    }
+  })
+}
+
 test "a budget or a floor that makes no sense is a usage error" with scenarios {
   with_repainted_wall(() => {
     for size in ["-1", "lots", "1e30"] {

@@ -12,8 +12,8 @@ import ./picture { Picture }
 import ./quality { Summary }
 
 pub type Survey {
-  previous: read Build,
-  standard: Standard,
+  pub readonly previous: read Build,
+  pub readonly standard: Standard,
 
   // The new build, if every old block were kept. The two lists have an item for each of its blocks.
   unedited: Build,
