@@ -98,11 +98,35 @@ pub fn Build.write<E>(self, add: fn([u8]) fails E) {
   }
 }
 
+// Returns all that `write` passes on, which is what's saved and what's hashed.
+pub fn Build.bytes(self) -> List<u8> {
+  claim result == @file_bytes()
+
+  var file = List<u8>()
+  spec var count = -1  // The first piece comes before any texture.
+  @write(piece => {
+    invariant -1 <= count <= @textures.size
+    invariant file == if count < 0 { [] } else { @bytes_up_to(count) }
+
+    file.extend(piece)
+    spec count += 1
+  })
+
+  file
+}
+
 pub fn Build.put_texture(self, texture: Texture, edit output: List<u8>) {
+  require texture.start <= texture.end <= @blocks.size
+
+  claim output == old output + @texture_bytes(texture)
+
   cursor.put_length_prefixed(edit output, texture.name)
   output.put_le32(u32(texture.dimensions.width))
   output.put_le32(u32(texture.dimensions.height))
-  for encoded in @blocks_of(texture) {
+  blocks = @blocks_of(texture)
+  for i, encoded in blocks {
+    invariant output == old output + heading_bytes(texture) + blocks_bytes(blocks[..i])
+
     output.put_le64(encoded.colors)
     output.put_le64(encoded.indexes)
   }
@@ -111,9 +135,26 @@ pub fn Build.put_texture(self, texture: Texture, edit output: List<u8>) {
 pub fn read(file: [u8]) -> Build fails Damaged {
   claim never panics
 
+  // A file that was written for a build gives exactly that build.
+  claim every saved: Build {
+    if file == saved.file_bytes() { succeeds and result == saved }
+  }
+
   var input = cursor.new(file.strip_prefix(magic) else fail Damaged {}), found = Build.new()
   {
-    for _ in 0..input.varint_size() { found.read_texture(edit input) }
+    count = input.varint_size()
+    for i in 0..count {
+      invariant found.textures.size == i
+      invariant every saved: Build {
+        if file == saved.file_bytes() {
+          count == saved.textures.size
+            and found.is_start_of(saved)
+            and input.rest == saved.textures[i..].flat_map(texture => saved.texture_bytes(texture))
+        }
+      }
+
+      found.read_texture(edit input)
+    }
   } catch _ {
     fail Damaged {}
   }
@@ -124,16 +165,90 @@ pub fn read(file: [u8]) -> Build fails Damaged {
 
 // Adds the texture that comes next in the input.
 pub fn Build.read_texture(edit self, edit input: Cursor) fails Damaged | cursor.Error {
+  claim if succeeds { @textures.size == old @textures.size + 1 }
+  claim every whole: Build {
+    if (old self).is_start_of(whole)
+        and whole.textures.get(old @textures.size) is some(texture)
+        and (old input.rest).starts_with(whole.texture_bytes(texture)) {
+      succeeds
+        and @is_start_of(whole)
+        and old input.rest == whole.texture_bytes(texture) + input.rest
+    }
+  }
+
+  (name, dimensions) = read_heading(edit input)
+  if not @can_add(name) { fail Damaged {} }
+  @add(name, dimensions, read_blocks(dimensions.block_count(), edit input))
+}
+
+fn read_heading(edit input: Cursor) -> (Text, Dimensions) fails Damaged | cursor.Error {
+  claim every texture: Texture {
+    if (old input.rest).starts_with(heading_bytes(texture)) {
+      succeeds
+        and result == (texture.name, texture.dimensions)
+        and old input.rest == heading_bytes(texture) + input.rest
+    }
+  }
+
   name = input.length_prefixed().utf8() else fail Damaged {}
   width = Length.of(input.le32()) else fail Damaged {}
   height = Length.of(input.le32()) else fail Damaged {}
-  dimensions = Dimensions { width, height }
-  count = dimensions.block_count()
-  if not @can_add(name) or count > input.remaining() / block.encoded_size { fail Damaged {} }
+  (name, Dimensions { width, height })
+}
 
+fn read_blocks(count: Int, edit input: Cursor) -> List<Block> fails Damaged | cursor.Error {
+  require count >= 0
+
+  claim if succeeds { result.size == count }
+  claim every blocks: List<Block> {
+    if blocks.size == count and (old input.rest).starts_with(blocks_bytes(blocks)) {
+      succeeds and result == blocks and old input.rest == blocks_bytes(blocks) + input.rest
+    }
+  }
+
+  if count > input.remaining() / block.encoded_size { fail Damaged {} }
   bytes = input.bytes(count * block.encoded_size)
-  @add(name, dimensions, List.filled_by(count, position => {
+  List.filled_by(count, position => {
     offset = position * block.encoded_size
     Block { colors: bytes.load_le64(offset), indexes: bytes.load_le64(offset + 8) }
-  }))
+  })
+}
+
+// ## The format, as the claims describe it
+
+pub spec fn Build.file_bytes(self) -> List<u8> { @bytes_up_to(@textures.size) }
+
+// The file, as far as the end of this many textures.
+spec fn Build.bytes_up_to(self, count: Int) -> List<u8> {
+  require 0 <= count <= @textures.size
+
+  "TXB1".bytes
+    + leb128.encoding(@textures.size)
+    + @textures[..count].flat_map(texture => @texture_bytes(texture))
+}
+
+pub spec fn Build.texture_bytes(self, texture: Texture) -> List<u8> {
+  heading_bytes(texture) + blocks_bytes(@blocks.slice(texture.start, texture.end) else [])
+}
+
+spec fn heading_bytes(texture: Texture) -> List<u8> {
+  leb128.encoding(texture.name.size)
+    + texture.name.bytes
+    + u32(texture.dimensions.width).le_bytes()
+    + u32(texture.dimensions.height).le_bytes()
+}
+
+spec fn blocks_bytes(blocks: [Block]) -> List<u8> {
+  claim result.size == 16 * blocks.size
+  claim every i, encoded in blocks {
+    result.load_le64(16 * i) == encoded.colors and result.load_le64(16 * i + 8) == encoded.indexes
+  }
+
+  last = blocks.last() else return []
+  blocks_bytes(blocks[..blocks.size - 1]) + last.colors.le_bytes() + last.indexes.le_bytes()
+}
+
+// Whether this has the first of the other's textures, and their blocks.
+pub spec fn Build.is_start_of(self, whole: Build) -> Bool {
+  @textures.is_prefix_of(whole.textures) and @blocks.is_prefix_of(whole.blocks)
 }

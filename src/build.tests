@@ -1,4 +1,4 @@
-import ./samples { Sketch, build_of, bytes_of }
+import ./samples { Sketch, build_of }
 
 const small = Dimensions { width: 3, height: 2 }
 
@@ -12,13 +12,13 @@ fn named(names: [Str]) -> Build {
 }
 
 test "the format, worked by hand" {
-  file = bytes_of(named(["a"]))
+  file = named(["a"]).bytes()
   expect file[..15] == ['T', 'X', 'B', '1', 1, 1, 'a', 3, 0, 0, 0, 2, 0, 0, 0]
   expect file[15..] == [1, 2, 0, 0, 0, 0, 0, 0, 9, 0, 0, 0, 0, 0, 0, 0]
 }
 
 test "a build reads back" (sketches: [Sketch?; 5]) {
-  expect read(bytes_of(build_of(sketches))) == build_of(sketches)
+  expect read(build_of(sketches).bytes()) == build_of(sketches)
 }
 
 test "a texture is found by its name and its size" {
@@ -29,19 +29,19 @@ test "a texture is found by its name and its size" {
 }
 
 test "a file that's too short or too long is refused" {
-  file = bytes_of(named(["a", "b"]))
+  file = named(["a", "b"]).bytes()
   for size in 0..file.size { expect read(file[..size]) fails Damaged {} }
   expect read(file + [0]) fails Damaged {}
 }
 
 test "a name that's repeated, out of order or not UTF-8 is refused" {
-  var file = bytes_of(named(["a", "b"]))
+  var file = named(["a", "b"]).bytes()
   file[6] = each('b', 'c', 0xff)
   expect read(file) fails Damaged {}
 }
 
 test "an empty or enormous texture is refused" {
-  var file = bytes_of(named(["a"]))
+  var file = named(["a"]).bytes()
   file[7..15].fill(each(0, 0xff))
   expect read(file) fails Damaged {}
 }

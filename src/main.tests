@@ -4,7 +4,6 @@ import server/scenarios {
 }
 import ./block { Block }
 import ./picture { Dimensions }
-import ./samples
 
 const stripes = "P6 8 1 255\nAAAzzzAAAzzzabcabcxyzxyz"
 
@@ -75,7 +74,7 @@ test "a texture's name can't lead out of the folder" with scenarios {
     hostile.add("../art/wall", Dimensions { width: 1, height: 1 }, [
       Block { colors: 0, indexes: 0 },
     ])
-    write_file("v1", samples.bytes_of(hostile))
+    write_file("v1", hostile.bytes())
     expect run_command("decode v1 -o seen").exit_code == 1
     expect read_file_bytes("art/wall.pam") is none
   })

@@ -1,16 +1,16 @@
-import ./samples { Sketch, build_of, bytes_of }
+import ./samples { Sketch, build_of }
 
 const plain = Sketch { is_wide: false, halves: [(0, 0); 4] }
 const edited = Sketch { is_wide: false, halves: [(1, 0), (2, 2), (0, 0), (0, 0)] }
 
 test "a patch gives exactly the new build's bytes" (before: [Sketch?; 5], after: [Sketch?; 5]) {
   (previous, next) = (build_of(before), build_of(after))
-  expect bytes_of(apply(previous, between(previous, next))) == bytes_of(next)
+  expect apply(previous, between(previous, next)).bytes() == next.bytes()
 }
 
 test "the format, worked by hand" {
   (previous, next) = (build_of([plain, plain, plain]), build_of([none, plain, plain]))
-  (old_digest, new_digest) = (sha256.sha256(bytes_of(previous)), sha256.sha256(bytes_of(next)))
+  (old_digest, new_digest) = (sha256.sha256(previous.bytes()), sha256.sha256(next.bytes()))
   expect between(previous, next) == concat(["TXP1", old_digest, new_digest, [1, 2, 1], [0, 0]])
 }
 

@@ -8,7 +8,6 @@ import ./candidates { Standard }
 import ./fit
 import ./patch
 import ./picture { Depth, Dimensions, Picture }
-import ./samples { bytes_of }
 import ./tile { Tile }
 import ./update { OutOfReach, Outcome, Release, Survey }
 
@@ -197,7 +196,7 @@ fn check_release(installed: Build, folder: [Art], terms: Terms) -> Build {
 
   made = release_of(installed, folder, lenient, needed + terms.spare)
   patched = patch.apply(installed, made.patch)
-  expect bytes_of(patched) == bytes_of(made.build)
+  expect patched.bytes() == made.build.bytes()
   expect patched.textures.map(texture => (texture.name, texture.dimensions))
     == folder.map(art => (art.name, art.dimensions()))
 

@@ -23,9 +23,3 @@ pub fn build_of(sketches: [Sketch?]) -> Build {
 
   made
 }
-
-pub fn bytes_of(release: Build) -> List<u8> {
-  var file = List<u8>()
-  release.write(piece => file.extend(piece))
-  file
-}

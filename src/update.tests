@@ -1,7 +1,6 @@
 import random
 import ./fit
 import ./picture { Dimensions }
-import ./samples { bytes_of }
 import ./tile { Tile }
 
 // Three blocks by two, of which four hang over an edge.
@@ -78,7 +77,7 @@ test "every rule holds over a series of releases" (history: [([Painting?; 3], u8
     made = survey.release(needed + spare)
     expect made.patch.size <= needed + spare
     installed = patch.apply(installed, made.patch)
-    expect bytes_of(installed) == bytes_of(made.build)
+    expect installed.bytes() == made.build.bytes()
     for position, wanted in pictures.filter_map(slot => slot) {
       (measured, reported) =
         (worst_block(installed, position, wanted), made.outcomes[position].quality.worst_block)
