@@ -135,7 +135,7 @@ fn read_edit(position: Size, was: Block, edit input: Cursor) -> Block fails Dama
 
 // ## The format, as the claims describe it
 
-spec fn pages_from(start: Int, before: [Block], after: [Block]) -> List<u8> {
+pub spec fn pages_from(start: Int, before: [Block], after: [Block]) -> List<u8> {
   decreases before.size - start
 
   if not (0 <= start < before.size) or before.size != after.size { return [] }

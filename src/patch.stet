@@ -10,7 +10,6 @@ import cursor { Cursor }
 import leb128
 import parallel
 import sha256 { Sha256 }
-import ./block { Block }
 import ./build { Build, Damaged }
 import ./edits
 
@@ -24,10 +23,17 @@ pub type Refusal = wrong_build | damaged
 type Entry = reused(first: Size, count: Size) | added(position: Size)
 
 pub fn between(previous: Build, next: Build) -> List<u8> {
+  claim result
+    == "TXP1".bytes
+      + digest(previous)
+      + digest(next)
+      + body_bytes(layout_of(previous, unedited(previous, next)), unedited(previous, next), next)
+
   (old_digest, new_digest) = parallel.both_complete(() => digest(previous), () => digest(next))
   var output = concat([magic, old_digest, new_digest])
-  put_layout(previous, next, edit output)
-  edits.put(blocks_before_edits(previous, next), next.blocks, edit output)
+  base = unedited(previous, next)
+  put_layout(previous, base, edit output)
+  edits.put(base.blocks, next.blocks, edit output)
   output
 }
 
@@ -61,6 +67,11 @@ pub fn apply(previous: Build, file: [u8]) -> Build fails Refusal {
   next
 }
 
+// Applying a patch gives exactly the build that it was made for.
+pub proof fn round_trip(previous: Build, next: Build) {
+  claim apply(previous, between(previous, next)) == next
+}
+
 fn digest(release: Build) -> [u8; digest_size] {
   var hash = Sha256.new()
   release.write(piece => hash.add(piece))
@@ -68,8 +79,12 @@ fn digest(release: Build) -> [u8; digest_size] {
 }
 
 fn layout_of(previous: Build, next: Build) -> List<Entry> {
+  claim if keeps_old_blocks(previous, next) { lays_out(result, previous, next, next.textures.size) }
+
   var entries = List<Entry>()
   for position, texture in next.textures {
+    invariant if keeps_old_blocks(previous, next) { lays_out(entries, previous, next, position) }
+
     source = previous.find(texture.name, texture.dimensions) else {
       entries.push(:added(position))
       continue
@@ -86,9 +101,16 @@ fn layout_of(previous: Build, next: Build) -> List<Entry> {
 }
 
 fn put_layout(previous: Build, next: Build, edit output: List<u8>) {
+  claim output == old output + layout_bytes(layout_of(previous, next), next)
+
   entries = layout_of(previous, next)
   leb128.put(edit output, u64(entries.size))
-  for entry in entries {
+  for i, entry in entries {
+    invariant output
+      == old output
+        + leb128.encoding(entries.size)
+        + entries[..i].flat_map(done => entry_bytes(done, next))
+
     match entry {
       :reused(first, count) => {
         leb128.put(edit output, u64(count))
@@ -102,37 +124,179 @@ fn put_layout(previous: Build, next: Build, edit output: List<u8>) {
   }
 }
 
-// Returns the blocks that the layout alone gives a player.
-fn blocks_before_edits(previous: Build, next: Build) -> List<Block> {
-  var blocks = List<Block>()
-  for texture in next.textures {
+// Returns the build that the layout alone gives a player.
+fn unedited(previous: Build, next: Build) -> Build {
+  claim result.textures == next.textures and keeps_old_blocks(previous, result)
+
+  var base = Build.new()
+  for i, texture in next.textures {
+    invariant base.textures == next.textures[..i] and keeps_old_blocks(previous, base)
+
     if previous.find(texture.name, texture.dimensions) is some(source) {
-      blocks.extend(previous.blocks_of(previous.textures[source]))
+      base.add(texture.name, texture.dimensions, previous.blocks_of(previous.textures[source]))
     } else {
-      blocks.extend(next.blocks_of(texture))
+      base.add(texture.name, texture.dimensions, next.blocks_of(texture))
     }
   }
 
-  blocks
+  base
 }
 
 fn read_body(previous: Build, body: [u8]) -> Build fails Damaged | cursor.Error {
-  var input = cursor.new(body), next = Build.new()
-  for _ in 0..input.varint_size() { read_entry(previous, edit next, edit input) }
-  next.edit_blocks((edit blocks) => edits.apply(edit blocks, edit input))
+  claim every entries: List<Entry> {
+    every base: Build {
+      every next: Build {
+        if lays_out(entries, previous, base, base.textures.size)
+            and base.textures == next.textures
+            and body == body_bytes(entries, base, next) {
+          succeeds and result == next
+        }
+      }
+    }
+  }
+
+  var input = cursor.new(body), found = read_layout(previous, edit input)
+  found.edit_blocks((edit blocks) => edits.apply(edit blocks, edit input))
   if not input.is_at_end() { fail Damaged {} }
-  next
+  found
+}
+
+fn read_layout(previous: Build, edit input: Cursor) -> Build fails Damaged | cursor.Error {
+  claim every entries: List<Entry> {
+    every base: Build {
+      if lays_out(entries, previous, base, base.textures.size)
+          and (old input.rest).starts_with(layout_bytes(entries, base)) {
+        succeeds and result == base and old input.rest == layout_bytes(entries, base) + input.rest
+      }
+    }
+  }
+
+  var found = Build.new()
+  count = input.varint_size()
+  for i in 0..count {
+    invariant every entries: List<Entry> {
+      every base: Build {
+        if lays_out(entries, previous, base, base.textures.size)
+            and (old input.rest).starts_with(layout_bytes(entries, base)) {
+          count == entries.size
+            and found.is_start_of(base)
+            and found.textures.size == texture_count(entries[..i])
+            and old input.rest
+              == leb128.encoding(count)
+                + entries[..i].flat_map(done => entry_bytes(done, base))
+                + input.rest
+        }
+      }
+    }
+
+    read_entry(previous, edit found, edit input)
+  }
+
+  found
 }
 
 fn read_entry(previous: Build, edit next: Build, edit input: Cursor) fails Damaged | cursor.Error {
+  claim every entry: Entry {
+    every base: Build {
+      if (old next).is_start_of(base)
+          and entry.stands_for(previous, base, old next.textures.size)
+          and (old input.rest).starts_with(entry_bytes(entry, base)) {
+        succeeds
+          and next.is_start_of(base)
+          and next.textures.size == old next.textures.size + entry.texture_count()
+          and old input.rest == entry_bytes(entry, base) + input.rest
+      }
+    }
+  }
+
   count = input.varint_size()
   if count == 0 { return next.read_texture(edit input) }
 
-  first = input.varint_size()
+  reuse(previous, input.varint_size(), count, edit next)
+}
+
+fn reuse(previous: Build, first: Size, count: Size, edit next: Build) fails Damaged {
+  claim every base: Build {
+    if (old next).is_start_of(base)
+        and Entry.reused(first, count).stands_for(previous, base, old next.textures.size) {
+      succeeds and next.is_start_of(base) and next.textures.size == old next.textures.size + count
+    }
+  }
+
   if first + count > previous.textures.size { fail Damaged {} }
-  for texture in previous.textures[first..first + count] {
+  for i, texture in previous.textures[first..first + count] {
+    invariant next.textures.size == old next.textures.size + i
+    invariant every base: Build {
+      if (old next).is_start_of(base)
+          and Entry.reused(first, count).stands_for(previous, base, old next.textures.size) {
+        next.is_start_of(base)
+      }
+    }
+
     // No texture can be reused twice, so a small patch can't fill memory.
     if not next.can_add(texture.name) { fail Damaged {} }
     next.add(texture.name, texture.dimensions, previous.blocks_of(texture))
   }
+}
+
+// ## The format, as the claims describe it
+// `base` is the build that the layout gives, before any edit.
+
+spec fn body_bytes(entries: [Entry], base: Build, next: Build) -> List<u8> {
+  layout_bytes(entries, base) + edits.pages_from(0, base.blocks, next.blocks)
+}
+
+spec fn layout_bytes(entries: [Entry], base: Build) -> List<u8> {
+  leb128.encoding(entries.size) + entries.flat_map(entry => entry_bytes(entry, base))
+}
+
+spec fn entry_bytes(entry: Entry, base: Build) -> List<u8> {
+  match entry {
+    :reused(first, count) => leb128.encoding(count) + leb128.encoding(first)
+    :added(position) => {
+      texture = base.textures.get(position) else return []
+      leb128.encoding(0) + base.texture_bytes(texture)
+    }
+  }
+}
+
+// Whether the entries stand for the first `count` textures of `base`, in order.
+spec fn lays_out(entries: [Entry], previous: Build, base: Build, count: Int) -> Bool {
+  texture_count(entries) == count and every i, entry in entries {
+    entry.stands_for(previous, base, texture_count(entries[..i]))
+  }
+}
+
+spec fn texture_count(entries: [Entry]) -> Int { entries.sum(entry => entry.texture_count()) }
+
+spec fn Entry.texture_count(self) -> Int {
+  if self is :reused(_, count) { count } else { 1 }
+}
+
+// Whether the entry gives the textures of `base` that start at this position.
+spec fn Entry.stands_for(self, previous: Build, base: Build, at: Int) -> Bool {
+  match self {
+    :reused(first, count) => count > 0
+      and 0 <= at
+      and first + count <= previous.textures.size
+      and at + count <= base.textures.size
+      and every i in 0..count { is_same_texture(previous, first + i, base, at + i) }
+    :added(position) => position == at and at < base.textures.size
+  }
+}
+
+spec fn keeps_old_blocks(previous: Build, base: Build) -> Bool {
+  every position, texture in base.textures {
+    if previous.find(texture.name, texture.dimensions) is some(source) {
+      is_same_texture(previous, source, base, position)
+    }
+  }
+}
+
+spec fn is_same_texture(previous: Build, source: Int, base: Build, position: Int) -> Bool {
+  was = previous.textures.get(source) else return false
+  now = base.textures.get(position) else return false
+  was.name == now.name
+    and was.dimensions == now.dimensions
+    and previous.blocks_of(was) == base.blocks_of(now)
 }
