@@ -219,7 +219,7 @@ fn read_blocks(count: Int, edit input: Cursor) -> List<Block> fails Damaged | cu
 pub spec fn Build.file_bytes(self) -> List<u8> { @bytes_up_to(@textures.size) }
 
 // The file, as far as the end of this many textures.
-spec fn Build.bytes_up_to(self, count: Int) -> List<u8> {
+pub spec fn Build.bytes_up_to(self, count: Int) -> List<u8> {
   require 0 <= count <= @textures.size
 
   "TXB1".bytes

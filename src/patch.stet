@@ -73,8 +73,32 @@ pub proof fn round_trip(previous: Build, next: Build) {
 }
 
 fn digest(release: Build) -> [u8; digest_size] {
+  // The digest covers every byte of the build's file, up to the most that a hash can take.
+  spec file = release.file_bytes()
+  claim if file.size < 1 << 60 { result == sha256.sha256_of(file) }
+
   var hash = Sha256.new()
-  release.write(piece => hash.add(piece))
+  spec var count = -1
+  spec var added = List<u8>()
+  release.write(piece => {
+    invariant -1 <= count <= release.textures.size
+    invariant added == if count < 0 { [] } else { release.bytes_up_to(count) }
+    invariant if added.size < 1 << 60 { hash.has_input(added) }
+
+    spec before = hash
+    hash.add(piece)
+    prove if added.size + piece.size < 1 << 60 { hash.has_input(added + piece) } by {
+      hash.add_appends_input(before, added, piece)
+    }
+
+    spec count += 1
+    spec added = added + piece
+  })
+
+  prove if file.size < 1 << 60 { hash.digest_spec() == sha256.sha256_of(file) } by {
+    hash.digest_matches_spec(file)
+  }
+
   hash.digest()
 }
 
