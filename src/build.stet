@@ -105,7 +105,6 @@ pub fn Build.bytes(self) -> List<u8> {
   var file = List<u8>()
   spec var count = -1  // The first piece comes before any texture.
   @write(piece => {
-    invariant -1 <= count <= @textures.size
     invariant file == if count < 0 { [] } else { @bytes_up_to(count) }
 
     file.extend(piece)

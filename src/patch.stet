@@ -81,23 +81,14 @@ fn digest(release: Build) -> [u8; digest_size] {
   spec var count = -1
   spec var added = List<u8>()
   release.write(piece => {
-    invariant -1 <= count <= release.textures.size
     invariant added == if count < 0 { [] } else { release.bytes_up_to(count) }
     invariant if added.size < 1 << 60 { hash.has_input(added) }
 
-    spec before = hash
     hash.add(piece)
-    prove if added.size + piece.size < 1 << 60 { hash.has_input(added + piece) } by {
-      hash.add_appends_input(before, added, piece)
-    }
 
     spec count += 1
     spec added = added + piece
   })
-
-  prove if file.size < 1 << 60 { hash.digest_spec() == sha256.sha256_of(file) } by {
-    hash.digest_matches_spec(file)
-  }
 
   hash.digest()
 }

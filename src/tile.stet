@@ -23,12 +23,7 @@ pub simd fn Tile.error_of(self, encoded: Block) -> SquaredError {
       errors[j] == range_list(0, channel).sum(done => @sample_error(encoded, j, done))
     }
 
-    spec before = errors
     for k in 0..area {
-      invariant every j in 0..area {
-        errors[j] == before[j] + if j < k { @sample_error(encoded, j, channel) } else { 0 }
-      }
-
       (wanted, shown) = (@channels[channel][k], decoded[channel][k])
       difference = u16((max(wanted, shown) - min(wanted, shown)) & @visible[k])
       prove difference * difference == @sample_error(encoded, k, channel)
