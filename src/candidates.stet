@@ -88,7 +88,8 @@ spec fn best_error(artwork: Tile, previous: Block) -> Int {
 spec fn is_held_to(standard: Standard, offer: Offer, artwork: Tile, best: Int) -> Bool {
   floor = standard.floor.limit(artwork.pixel_count())
   if best <= floor { return offer.is_reachable() and offer.limit == floor }
-  offer.is_reachable() == standard.allows_busy and 4 * offer.limit <= 5 * fit.afresh(artwork).error
+  if not standard.allows_busy { return not offer.is_reachable() and offer.limit == floor }
+  offer.is_reachable() and offer.limit == min(5 * fit.afresh(artwork).error / 4, tile.max_error)
 }
 
 // Whether the offer has the errors of these very blocks, and the right limit. `kept` is what ships
@@ -109,6 +110,14 @@ pub spec fn Standard.is_true_offer(
     and (previous is none or previous == kept)
     and (offer.least_error() > @floor.limit(artwork.pixel_count())) == @is_busy(artwork, previous)
     and is_held_to(self, offer, artwork, least_error(artwork, previous))
+    and (offer.keep <= offer.limit or hides_no_half(offer, artwork, previous))
+}
+
+// Leaving out a half that would do could refuse a budget that's large enough.
+spec fn hides_no_half(offer: Offer, artwork: Tile, previous: Block?) -> Bool {
+  had = previous else return true
+  offer.half <= fit.new_colors(artwork, had.indexes).error
+    and offer.half <= fit.new_indexes(artwork, had.colors).error
 }
 
 spec fn least_error(artwork: Tile, previous: Block?) -> Int {

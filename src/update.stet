@@ -99,6 +99,7 @@ fn record(found: [Candidates], edit offers: List<Offer>, edit replacements: List
 pub fn Survey.release(self, max_bytes: Int) -> Release fails OutOfReach | OverBudget {
   require max_bytes >= 0
 
+  // These two are checked on every call. `patch.round_trip` proves that the second check passes.
   claim if succeeds { result.patch.size <= max_bytes }
   claim if succeeds { patch.apply(@previous, result.patch) == result.build }
 
