@@ -1,6 +1,7 @@
 // These tests run the real main on a simulated machine.
+import file_details
 import server/scenarios {
-  CommandResult, check_all_or_nothing, read_file_bytes, run_command, write_file,
+  CommandResult, check_all_or_nothing, main_host, read_file_bytes, run_command, write_file,
 }
 import ./block { Block }
 import ./picture { Dimensions }
@@ -277,6 +278,42 @@ test "an update doesn't write over its inputs, or one output over the other" wit
     expect run_command("{start} -o v1 --patch p") == refusal("writing v1 would change v1")
     expect run_command("{start} -o v2 --patch ./v1") == refusal("writing ./v1 would change v1")
     expect run_command("{start} -o v2 --patch ./v2") == refusal("writing v2 would change ./v2")
+  })
+}
+
+fn make_link(at: Path, target: Path) {
+  main_host().edit_disk(disk => {
+    with Fs, Disk, FileInfo, FileControl = edit disk { file_details.make_symlink(target, at) }
+  })
+}
+
+test "an output is judged by where its link leads, even if nothing is there yet" with scenarios {
+  with_repainted_wall(() => {
+    make_link("v2", "v2.patch")
+    expect run_update("--budget 1kB --floor 30") == refusal("writing v2 would change v2.patch")
+    expect read_file_bytes("v2.patch") is none
+
+    make_link("latest", "art/sky.ppm")
+    expect run_command("encode art -o latest") == refusal("writing latest would change art")
+  })
+}
+
+test "a patch isn't saved over its build on a disk that ignores case" with scenarios {
+  with_repainted_wall(() => {
+    main_host().edit_disk(disk => { disk.ignores_case = true })
+    expect run_command("update art --old v1 -o v2 --patch V2 --budget 1kB --floor 30")
+      == refusal("writing V2 would change v2")
+    expect contents_of("v2").starts_with("TXB1")
+  })
+}
+
+test "a picture isn't saved over the build that it's decoded from" with scenarios {
+  with_artwork(() => {
+    expect_success("encode art -o empty/wall.pam")
+    expect run_command("decode empty/wall.pam -o empty")
+      == refusal("writing empty would change empty/wall.pam")
+    expect contents_of("empty/wall.pam").starts_with("TXB1")
+    expect read_file_bytes("empty/ui/dot.pam") is none
   })
 }
 
