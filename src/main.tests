@@ -317,6 +317,44 @@ test "a picture isn't saved over the build that it's decoded from" with scenario
   })
 }
 
+// Ways to name an output, each with the place that it leads to.
+const output_names: List<(Text, Text)> = [
+  ("a", "a"),
+  ("A", "a"),
+  ("link_to_a", "a"),
+  ("link_to_link", "a"),
+  ("empty/b", "b"),
+  ("link_to_empty/b", "b"),
+  ("link_to_v1", "input"),
+  ("link_into_art", "input"),
+]
+
+test "however its outputs are named, an update leaves both or fails, and keeps its inputs"
+    with scenarios {
+  ((out, out_place), (patch_file, patch_place)) = (each(output_names), each(output_names))
+  with_repainted_wall(() => {
+    main_host().edit_disk(disk => { disk.ignores_case = true })
+    make_link("link_to_a", "a")
+    make_link("link_to_link", "link_to_a")
+    make_link("link_to_empty", "empty")
+    make_link("link_to_v1", "v1")
+    make_link("link_into_art", "art/new")
+    previous = contents_of("v1")
+
+    outcome =
+      run_command("update art --old v1 -o {out} --patch {patch_file} --budget 99 --floor 30")
+    expect contents_of("v1") == previous and read_file_bytes("art/new") is none
+    if out_place == patch_place or out_place == "input" or patch_place == "input" {
+      expect outcome.exit_code == 1
+    }
+
+    if outcome.exit_code == 0 {
+      expect_success("apply v1 {patch_file} -o mine")
+      expect contents_of("mine") == contents_of(out)
+    }
+  })
+}
+
 test "an update that's interrupted leaves a whole patch or none, and can be run again"
     with scenarios {
   with_repainted_wall(() => {
