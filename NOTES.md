@@ -21,5 +21,5 @@ None.
 - Even a patch that changes nothing takes about 71 bytes, and 2 more for each 16,384 blocks.
 - The same inputs give the same bytes. Between upgrades of equal value, the earlier block wins.
 - Reports round decibels down, and give a block's place as the x and y of its top left pixel.
-- No build or patch may be written over an input, except that `apply` may replace the old build. Applying a patch to the build that it makes succeeds and changes nothing.
+- Nothing may be written over an input or over the other output, except that `apply` may replace the old build. An output that's a link counts as the place that it leads to, even if nothing is there yet. Applying a patch to the build that it makes succeeds and changes nothing.
 - If `update` fails while saving, it may leave the new build with no patch, or with an empty one. Running it again finishes the job. Two updates at once need different outputs.

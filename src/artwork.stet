@@ -2,7 +2,7 @@
 import error
 import io
 import system
-import ./build { Build }
+import ./build { Build, Texture }
 import ./netpbm
 import ./picture { Picture }
 
@@ -50,12 +50,20 @@ fn list_sources(folder: io.Folder) -> List<Source> {
 
 fn is_hidden(path: Str) -> Bool { path.starts_with(".") or path.contains("/.") }
 
+fn decoded_name(texture: Texture) -> Text { "{texture.name}.pam" }
+
+// Whether `save_decoded` would put a picture in this file's place.
+pub fn would_replace(release: Build, folder: io.Folder, file: io.Stat) -> Bool {
+  release.textures.any(texture => {
+    folder.stat(decoded_name(texture)) is some(found) and found.is_same_file(file)
+  })
+}
+
 // Saves each texture as a PAM picture.
-pub fn save_decoded(release: Build, path: Path) {
-  folder = io.Folder.open_or_create(path)
+pub fn save_decoded(release: Build, folder: io.Folder) {
   for texture in release.textures {
     if texture.name.cut_last('/') is (parent, some(_)) { folder.make_folders(parent) }
-    folder.save_with("{texture.name}.pam", fill: add => {
+    folder.save_with(decoded_name(texture), fill: add => {
       add(netpbm.rgba_header(texture.dimensions))
       add(picture.render(texture.dimensions, release.blocks_of(texture)))
     })

@@ -1,6 +1,7 @@
 // The command line. README.md describes each command, and the exit codes.
 import cli
 import error
+import file_details
 import io
 import printf
 import settings
@@ -85,7 +86,7 @@ fn run(command: Command) {
     :encode(art, options) => encode(art, options.out)
     :update(art, options) => make_update(art, options)
     :apply(file, patch_file, options) => apply(file, patch_file, options.out)
-    :decode(file, options) => artwork.save_decoded(load_build(file), options.out.path())
+    :decode(file, options) => decode(file, options.out)
   }
 }
 
@@ -141,6 +142,9 @@ fn make_update(art: cli.File, options: UpdateOptions) {
   patch_path = options.patch.path()
   if io.exists(patch_path) and io.read(patch_path) != release.patch { io.save(patch_path, []) }
   save_build(release.build, options.out)
+
+  // Some names can't be seen to clash until one of them is a file, as on a disk that ignores case.
+  check_apart(options.patch, options.out)
   io.save(patch_path, release.patch)
   print_lines(report.of_release(release, previous, max_bytes))
 }
@@ -163,11 +167,24 @@ fn apply(file: cli.File, patch_file: cli.File, out: cli.File) {
   save_build(next, out)
 }
 
-// Refuses an output that is, or is inside, something else that the command uses.
-fn check_apart(out: cli.File, other: cli.File) {
-  if io.is_within(out.path(), other.path()) {
-    fail error.other("writing {out} would change {other}")
+fn decode(file: cli.File, out: cli.File) {
+  release = load_build(file)
+  folder = io.Folder.open_or_create(out.path())
+  if io.stat(file.path()) is some(input) and artwork.would_replace(release, folder, input) {
+    fail clash(out, file)
   }
+
+  artwork.save_decoded(release, folder)
+}
+
+// Refuses an output that is, or is inside, something else that the command uses. A save follows a
+// link even if it leads to nothing yet, which `is_within` alone wouldn't.
+fn check_apart(out: cli.File, other: cli.File) {
+  if io.is_within(file_details.resolve_link(out.path()), other.path()) { fail clash(out, other) }
+}
+
+fn clash(out: cli.File, other: cli.File) -> error.Error {
+  error.other("writing {out} would change {other}")
 }
 
 fn load_build(file: cli.File) -> Build {

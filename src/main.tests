@@ -320,11 +320,12 @@ test "a picture isn't saved over the build that it's decoded from" with scenario
 // Ways to name an output, each with the place that it leads to.
 const output_names: List<(Text, Text)> = [
   ("a", "a"),
-  ("A", "a"),
+  ("A", "A"),
   ("link_to_a", "a"),
   ("link_to_link", "a"),
-  ("empty/b", "b"),
-  ("link_to_empty/b", "b"),
+  ("empty/b", "empty/b"),
+  ("link_to_empty/b", "empty/b"),
+  ("V1", "input"),
   ("link_to_v1", "input"),
   ("link_into_art", "input"),
 ]
@@ -344,13 +345,15 @@ test "however its outputs are named, an update leaves both or fails, and keeps i
     outcome =
       run_command("update art --old v1 -o {out} --patch {patch_file} --budget 99 --floor 30")
     expect contents_of("v1") == previous and read_file_bytes("art/new") is none
-    if out_place == patch_place or out_place == "input" or patch_place == "input" {
+    if out_place.equals_no_case_ascii(patch_place)
+        or out_place == "input"
+        or patch_place == "input" {
       expect outcome.exit_code == 1
     }
 
     if outcome.exit_code == 0 {
       expect_success("apply v1 {patch_file} -o mine")
-      expect contents_of("mine") == contents_of(out)
+      expect contents_of("mine") == contents_of(out_place)
     }
   })
 }
