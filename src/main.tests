@@ -298,6 +298,14 @@ test "an output is judged by where its link leads, even if nothing is there yet"
   })
 }
 
+test "a patch is saved through a link that leads to nothing yet" with scenarios {
+  with_repainted_wall(() => {
+    make_link("v2.patch", "elsewhere")
+    expect run_update("--budget 1kB --floor 30").exit_code == 0
+    expect contents_of("elsewhere").size == 93
+  })
+}
+
 test "a patch isn't saved over its build on a disk that ignores case" with scenarios {
   with_repainted_wall(() => {
     main_host().edit_disk(disk => { disk.ignores_case = true })

@@ -27,6 +27,12 @@ expect_text seen/wall.pam xyz
 expect_exit 1 "$PROGRAM" encode missing -o v1
 expect_text err 'no such file or folder'
 
+# A pipe can't be saved to, and isn't waited on.
+mkfifo pipe
+expect_exit 1 timeout 10 "$PROGRAM" update art --old v1 --budget 1kB --floor 30 -o v2 --patch pipe
+expect_text err 'pipe'
+[ ! -e v2 ]
+
 expect_exit 0 "$PROGRAM" --help
 expect_text out usage
 expect_exit 0 "$PROGRAM" update --help
