@@ -338,7 +338,7 @@ const output_names: List<(Text, Text)> = [
   ("link_into_art", "input"),
 ]
 
-test "however its outputs are named, an update leaves both or fails, and keeps its inputs"
+test "however its outputs are named, an update saves both unless they clash, and keeps its inputs"
     with scenarios {
   ((out, out_place), (patch_file, patch_place)) = (each(output_names), each(output_names))
   with_repainted_wall(() => {
@@ -357,9 +357,8 @@ test "however its outputs are named, an update leaves both or fails, and keeps i
         or out_place == "input"
         or patch_place == "input" {
       expect outcome.exit_code == 1
-    }
-
-    if outcome.exit_code == 0 {
+    } else {
+      expect outcome.exit_code == 0
       expect_success("apply v1 {patch_file} -o mine")
       expect contents_of("mine") == contents_of(out_place)
     }

@@ -33,6 +33,24 @@ expect_exit 1 timeout 10 "$PROGRAM" update art --old v1 --budget 1kB --floor 30 
 expect_text err 'pipe'
 [ ! -e v2 ]
 
+# Every output treats each kind of place alike, and at once.
+expect_exit 0 "$PROGRAM" update art --old v1 --budget 1kB --floor 30 -o v2 --patch patch
+ln -s pipe link_to_pipe
+ln -s nothing link_to_nothing
+for command in 'encode art -o' 'apply v1 patch -o' \
+  'update art --old v1 --budget 1kB --floor 30 --patch patch -o' \
+  'update art --old v1 --budget 1kB --floor 30 -o v2 --patch'; do
+  for place in pipe link_to_pipe seen /dev/stdout; do
+    expect_exit 1 timeout 10 "$PROGRAM" $command $place
+  done
+
+  for place in /dev/null link_to_nothing; do
+    expect_exit 0 timeout 10 "$PROGRAM" $command $place
+  done
+
+  rm nothing
+done
+
 expect_exit 0 "$PROGRAM" --help
 expect_text out usage
 expect_exit 0 "$PROGRAM" update --help
