@@ -107,11 +107,11 @@ fn encode(art: cli.File, out: cli.File) {
 fn make_update(art: cli.File, options: UpdateOptions) {
   // Nothing is written unless there's a release that has passed its checks.
   claim before save_build(saved, _) { last Survey.release returned made and saved == made.build }
-  claim before io.save(_, saved, _) {
+  claim before save_patch(saved, _) {
     last Survey.release returned made and (saved == made.patch or saved.is_empty())
   }
 
-  claim never uses files except [files.read, save_build, io.save]
+  claim never uses files except [files.read, save_build, save_patch]
 
   // The release is made on the terms that were asked for.
   claim before Survey.release(asked, limit) {
@@ -139,14 +139,19 @@ fn make_update(art: cli.File, options: UpdateOptions) {
   }
 
   // Whatever fails, a usable patch is never left beside a build that it doesn't give.
-  patch_path = options.patch.path()
-  if io.exists(patch_path) and io.read(patch_path) != release.patch { io.save(patch_path, []) }
+  if holds_something_else(options.patch.path(), release.patch) { save_patch([], options.patch) }
   save_build(release.build, options.out)
 
   // Some names can't be seen to clash until one of them is a file, as on a disk that ignores case.
   check_apart(options.patch, options.out)
-  io.save(patch_path, release.patch)
+  save_patch(release.patch, options.patch)
   print_lines(report.of_release(release, previous, max_bytes))
+}
+
+// Only a plain file is read, since a pipe or a device may never end.
+fn holds_something_else(path: Path, contents: [u8]) -> Bool {
+  found = io.stat(path) else return false
+  found.kind is not :file or io.read(path) != contents
 }
 
 // The output may be the old build itself, which is then replaced whole or not at all.
@@ -194,6 +199,11 @@ fn load_build(file: cli.File) -> Build {
 
 fn save_build(release: Build, out: cli.File) {
   io.save_with(out.path(), fill: add => release.write(add))
+}
+
+// Unlike `io.save`, this refuses standard output, where the report would run on from the patch.
+fn save_patch(contents: [u8], out: cli.File) {
+  io.save_with(out.path(), fill: add => add(contents))
 }
 
 fn print_lines(lines: [Text]) {
