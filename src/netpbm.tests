@@ -20,3 +20,14 @@ test "a failure says what's wrong" {
   expect read(each("P6 1 1 255", "P6 1 1 255\nab", "P6 1 1 255\nabcd")) fails :wrong_size
   expect read("P6 4294967295 4294967295 255\nabc") fails :wrong_size
 }
+
+test "a PPM's comment may touch a word, and end with a carriage return" {
+  header = each(
+    "P6# by hand\n2 1\n255\n",
+    "P6\n2 1# the size\n255\n",
+    "P6\r# by hand\r2 1\r255\r",
+    "P6\u{c}2\u{b}1 255\n",
+  )
+
+  expect read(header + "abcxyz").samples == "abcxyz".bytes
+}
