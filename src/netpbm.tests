@@ -31,3 +31,42 @@ test "a PPM's comment may touch a word, and end with a carriage return" {
 
   expect read(header + "abcxyz").samples == "abcxyz".bytes
 }
+
+table Blank       | byte: u8 {
+  space           | 32
+  tab             | 9
+  line_feed       | 10
+  vertical_tab    | 11
+  form_feed       | 12
+  carriage_return | 13
+}
+
+type Filler = blank(Blank) | comment(text: List<u8>, ends_with_return: Bool)
+
+fn Filler.bytes(self) -> List<u8> {
+  match self {
+    :blank(blank) => [blank.byte]
+    :comment(text, ends_with_return) => concat([
+      "#",
+      text.filter(byte => byte is not '\r' | '\n'),
+      if ends_with_return { "\r" } else { "\n" },
+    ])
+  }
+}
+
+test "a PPM is read whatever is between its words, and refused if it's a byte short" (
+  gaps: [(Filler, List<Filler>); 3],
+  last: Blank,
+  samples: [u8; 6],
+) {
+  var file = copy "P6".bytes
+  for i, (first, more) in gaps {
+    file.extend(first.bytes() + more.flat_map(filler => filler.bytes()))
+    file.extend(["2", "1", "255"][i])
+  }
+
+  file.push(last.byte)
+  file.extend(samples)
+  expect read(file) == Picture { dimensions: Dimensions { width: 2, height: 1 }, depth: 3, samples }
+  expect read(file[..file.size - 1]) fails :wrong_size
+}
