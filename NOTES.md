@@ -16,6 +16,7 @@ None.
 ## Other rules
 - Error counts red, green, blue and alpha equally, even where a pixel is transparent, since games keep other data in alpha. A picture without alpha is opaque, and still counts as four channels. Pixels past a picture's edge don't count.
 - A texture's name is its path in the artwork folder, less the extension. Two pictures with one name are refused, and so is a folder with none.
+- A picture file holds one picture and nothing after it. Just one byte of whitespace comes between its header and its samples, so a comment there is refused.
 - Hidden files and folders are ignored, and other files that aren't .ppm or .pam are skipped with a warning. Links inside the folder aren't followed.
 - A texture reuses blocks only from an old one with the same name and size. Any other is sent whole, out of the budget. One that's missing from the artwork is removed, and the report says so.
 - Even a patch that changes nothing takes about 71 bytes, and 2 more for each 16,384 blocks.

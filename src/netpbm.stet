@@ -8,14 +8,17 @@ pub table Unreadable | message: Str {
   wrong_size         | "its size doesn't match its header"
 }
 
-const whitespace = ascii_set(" \t\r\n")
+const whitespace = ascii_set_where(c => c is ' ' | '\t'..='\r')
+const word_ends = ascii_set_where(c => c is '#' or whitespace.has(c))
+const ppm_line_ends = ascii_set("\r\n")
+const pam_line_ends = ascii_set("\n")
 
 data Header { width: Int, height: Int, depth: Int, max_value: Int }
 
 pub fn read(file: [u8]) -> Picture fails Unreadable {
   claim never panics
 
-  var scanner = Scanner { rest: file }
+  var scanner = Scanner { rest: file, line_ends: pam_line_ends }
   header = match scanner.word() {
     "P6" => scanner.ppm_header()
     "P7" => scanner.pam_header()
@@ -28,6 +31,7 @@ pub fn read(file: [u8]) -> Picture fails Unreadable {
   if header.max_value != 255 { fail :unsupported_pixels }
 
   // Just one byte of whitespace ends the header, since the first sample may look like another.
+  if scanner.rest.starts_with("#") { fail :bad_header }
   samples = scanner.rest.slice(1, scanner.rest.size) else fail :wrong_size
   if (width * depth).checked_mul(height) != samples.size { fail :wrong_size }
   Picture { dimensions: Dimensions { width, height }, depth, samples }
@@ -39,9 +43,11 @@ pub fn rgba_header(dimensions: Dimensions) -> Text {
     + "DEPTH 4\nMAXVAL 255\nTUPLTYPE RGB_ALPHA\nENDHDR\n"
 }
 
-type Scanner { rest: [u8] }
+// A comment runs from a # to one of `line_ends`.
+type Scanner { rest: [u8], line_ends: AsciiSet }
 
 fn Scanner.ppm_header(edit self) -> Header fails Unreadable {
+  @line_ends = ppm_line_ends
   width = @number()
   height = @number()
   Header { width, height, depth: 3, max_value: @number() }
@@ -72,10 +78,10 @@ fn Scanner.word(edit self) -> [u8] {
   loop {
     @rest = @rest[@rest.skip(0, whitespace)..]
     if not @rest.starts_with("#") { break }
-    @rest = @rest[@rest.find_or_end('\n')..]
+    @rest = @rest[(@rest.find_in(@line_ends) else @rest.size)..]
   }
 
-  word = @rest[..@rest.find_in(whitespace) else @rest.size]
+  word = @rest[..@rest.find_in(word_ends) else @rest.size]
   @rest = @rest[word.size..]
   word
 }

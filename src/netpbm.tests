@@ -32,6 +32,12 @@ test "a PPM's comment may touch a word, and end with a carriage return" {
   expect read(header + "abcxyz").samples == "abcxyz".bytes
 }
 
+test "a comment can't end a header, and a PAM's runs to a line feed" {
+  pam = "P7\nWIDTH 1\n#\rWIDTH 2\nHEIGHT 1\nDEPTH 3\nMAXVAL 255\nENDHDR"
+  expect read(pam + "\nabc").dimensions.width == 1
+  expect read(each("P6 1 1 255#ab\n", "P6 1 1 255#\nabc", pam + "#ab\n")) fails :bad_header
+}
+
 table Blank       | byte: u8 {
   space           | 32
   tab             | 9
