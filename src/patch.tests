@@ -19,6 +19,24 @@ test "a patch is its overhead and the price of its edits" {
   expect between(previous, next).size == overhead(previous, next) + 10 + 18
 }
 
+// From 128 up, a count or a position in the layout takes a second byte.
+test "the overhead is exact for hundreds of textures" (
+  before: [Sketch?; 3],
+  after: [Sketch?; 3],
+  is_striped: Bool,
+) {
+  common = List.filled(each(126, 127, 128, 300), some(plain))
+  kept = List.filled_by(common.size, i => if is_striped and i % 2 == 1 { none } else { common[i] })
+  (previous, next) = (build_of(common + before), build_of(kept + after))
+  base = unedited(previous, next)
+  prices = List.filled_by(next.blocks.size, i => {
+    (was, now) = (base.blocks[i], next.blocks[i])
+    [0, 10, 18][Int(was.colors != now.colors) + Int(was.indexes != now.indexes)]
+  })
+
+  expect between(previous, next).size == overhead(previous, base) + prices.sum()
+}
+
 test "textures that haven't changed cost nothing each" {
   release = build_of(List.filled(100, some(plain)))
   expect between(release, release).size == 73
