@@ -395,3 +395,63 @@ test "two commands on one build act as if one ran after the other" (is_in_place:
     scenarios.check_concurrent("apply v1 v2.patch -o v1", other)
   })
 }
+
+// ## Decoding into a folder that has files
+
+fn one_pixel(samples: Str) -> Text {
+  "P7\nWIDTH 1\nHEIGHT 1\nDEPTH 4\nMAXVAL 255\nTUPLTYPE RGB_ALPHA\nENDHDR\n{samples}"
+}
+
+const original = "P7\nWIDTH 4\nHEIGHT 4\nDEPTH 3\nMAXVAL 255\nTUPLTYPE RGB\nENDHDR\n"
+  + "M^CUDZLGO^`OSBfPW_aPZSCLhMY]Y^ZAbPA\\MXMSO[AEHENE"
+
+const originals_report = "a: exact\nb: exact\nt: 32.3 dB, worst block 32.3 dB at 0,0\n"
+
+// Runs a scene in which v1 has b exactly, and a lossy copy of t.
+fn with_originals(scene: fn()) {
+  scenarios.run(
+    main,
+    autostart: false,
+    files: [
+      ("art/a.ppm", "P6 1 1 255\nABC"),
+      ("art/b.pam", one_pixel("ABCD")),
+      ("art/t.pam", original),
+    ],
+    () => {
+      expect run_command("encode art -o v1") == CommandResult { stdout: originals_report }
+      scene()
+    },
+  )
+}
+
+fn in_the_way(file: Str) -> CommandResult {
+  refusal("\"{file}\" already holds something else. Pass --replace to replace it")
+}
+
+test "decoding into the artwork leaves the originals alone" with scenarios {
+  with_originals(() => {
+    expect run_command("decode v1 -o art") == in_the_way("art/t.pam")
+    expect contents_of("art/t.pam") == original.bytes and read_file_bytes("art/a.pam") is none
+    expect run_command("encode art -o v2") == CommandResult { stdout: originals_report }
+  })
+}
+
+test "a file that already holds the right picture is no obstacle" with scenarios {
+  with_originals(() => {
+    write_file("seen/b.pam", one_pixel("ABCD"))
+    expect run_command("decode v1 -o seen") == CommandResult {}
+    expect run_command("decode v1 -o seen") == CommandResult {}
+  })
+}
+
+test "--replace replaces files that hold something else" with scenarios {
+  with_originals(() => {
+    write_file("other/b.pam", one_pixel("ABCE"))
+    write_file("other/t.pam", original)
+    expect run_command("decode v1 -o other --replace") == CommandResult {}
+
+    outcome = run_command("update other --old v1 -o v2 --patch p --budget 73 --floor 60")
+    kept = ["a", "b", "t"].map(name => "{name}: 1 kept, 0 half, 0 fresh; exact\n").join("")
+    expect outcome == CommandResult { stdout: "{kept}patch: 73 of 73 bytes\n" }
+  })
+}
