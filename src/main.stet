@@ -173,6 +173,15 @@ fn apply(file: cli.File, patch_file: cli.File, out: cli.File) {
 }
 
 fn decode(file: cli.File, out: cli.File) {
+  // Of the calls that it can make, only `save_with` could change what a file holds.
+  claim io.Folder.save_with never called
+  claim never uses files except [
+    files.read,
+    io.Folder.open_or_create,
+    io.Folder.make_folders,
+    io.Folder.save_with,
+  ]
+
   release = load_build(file)
   folder = io.Folder.open_or_create(out.path())
   if io.stat(file.path()) is some(input) and artwork.would_replace(release, folder, input) {

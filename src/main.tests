@@ -3,6 +3,7 @@ import file_details
 import server/scenarios {
   CommandResult, check_all_or_nothing, main_host, read_file_bytes, run_command, write_file,
 }
+import sim
 import ./block { Block }
 import ./picture { Dimensions }
 
@@ -453,5 +454,77 @@ test "--replace replaces files that hold something else" with scenarios {
     outcome = run_command("update other --old v1 -o v2 --patch p --budget 73 --floor 60")
     kept = ["a", "b", "t"].map(name => "{name}: 1 kept, 0 half, 0 fresh; exact\n").join("")
     expect outcome == CommandResult { stdout: "{kept}patch: 73 of 73 bytes\n" }
+  })
+}
+
+// What's in a picture's place before a decode.
+type Occupant = nothing | same | last_byte_differs | header_differs | shorter | longer | empty
+
+fn Occupant.contents(self, right: [u8]) -> List<u8>? {
+  match self {
+    :nothing => none
+    :same => copy right
+    :last_byte_differs => concat([right[..right.size - 1], "?"])
+    :header_differs => concat(["Q", right[1..]])
+    :shorter => copy right[..right.size - 1]
+    :longer => concat([right, "\n"])
+    :empty => List<u8>()
+  }
+}
+
+// These are in order, although their pictures' names aren't.
+const texture_names: List<Text> = ["a", "a-b", "a/c"]
+
+// Runs a scene in which v1 has those textures, and the folder `right` has their pictures.
+fn with_decoded(scene: fn()) {
+  scenarios.run(main, autostart: false, () => {
+    for i, name in texture_names { write_file("art/{name}.pam", one_pixel("rgb{i}")) }
+    expect_success("encode art -o v1")
+    expect_success("decode v1 -o right")
+    scene()
+  })
+}
+
+test "whatever is in the pictures' places, decode writes them all or changes nothing"
+    with scenarios {
+  occupants = [each(Occupant.all), each(Occupant.all), each(Occupant.all)]
+  with_decoded(() => {
+    right = texture_names.map(name => contents_of("right/{name}.pam"))
+    had = List.filled_by(right.size, i => occupants[i].contents(right[i]))
+    for i, name in texture_names {
+      if had[i] is some(contents) { write_file("seen/{name}.pam", contents) }
+    }
+
+    outcome = run_command("decode v1 -o seen")
+    if occupants.find_where(occupant => occupant is not :nothing | :same) is some(first) {
+      expect outcome == in_the_way("seen/{texture_names[first]}.pam")
+      expect texture_names.map(name => read_file_bytes("seen/{name}.pam")) == had
+      expect_success("decode v1 -o seen --replace")
+    } else {
+      expect outcome == CommandResult {}
+    }
+
+    expect texture_names.map(name => contents_of("seen/{name}.pam")) == right
+  })
+}
+
+test "a file that's saved while decode runs is left alone" with scenarios {
+  (operation, contents) = (each(1..=80), one_pixel(each("rgb1", "mine")))
+  with_decoded(() => {
+    (outcome, was_free) = sim.pause_at_file_operation(
+      operation,
+      1m,
+      () => run_command("decode v1 -o seen"),
+      _ => {
+        is_free = read_file_bytes("seen/a-b.pam") is none
+        write_file("seen/a-b.pam", contents)
+        is_free
+      },
+    )
+
+    if operation == 80 { expect was_free is none }  // So no operation was left out.
+    if was_free is not none { expect contents_of("seen/a-b.pam") == contents.bytes }
+    is_blocked = was_free == true and contents.bytes != contents_of("right/a-b.pam")
+    expect outcome == if is_blocked { in_the_way("seen/a-b.pam") } else { CommandResult {} }
   })
 }
