@@ -3,11 +3,10 @@
 ## Open questions
 The spec is silent on each of these.
 1. **Should a build carry a checksum?** It has none. If a byte of a block is damaged in the team's copy, `update` succeeds, and makes a patch that every player's `apply` refuses as being for another build. A checksum would catch that, but changes the build format.
-2. **Should `decode` replace pictures that are already there?** It does, so it can be run twice. But decoding into the artwork folder replaces .pam originals with lossy copies without a warning, and the next update reports them as exact. It could refuse unless an option is given.
-3. **Should a linked folder in the artwork be refused?** It's skipped with a warning, so moving a subfolder and leaving a link makes a patch that removes its textures. It could be refused, as a linked picture is, or followed.
-4. **Should two updates with the same outputs take turns?** They don't. Both can succeed and leave one's build beside the other's patch. A lock would prevent that.
-5. **Should a fresh encoding search harder before a block counts as busy?** The grays 0, 119 and 238 fit one block exactly, but the encoder gets 38.3 dB, so a floor of 40 is refused as out of reach. A longer search would be slower, and would change the bytes of builds.
-6. **Should spare budget go to artwork that hasn't changed?** It does, for any block below `--good-enough` that can be improved. So repeating an update can send more, even after one with ample budget. Stopping that would need the build to record its artwork.
+2. **Should a linked folder in the artwork be refused?** It's skipped with a warning, so moving a subfolder and leaving a link makes a patch that removes its textures. It could be refused, as a linked picture is, or followed.
+3. **Should two updates with the same outputs take turns?** They don't. Both can succeed and leave one's build beside the other's patch. A lock would prevent that.
+4. **Should a fresh encoding search harder before a block counts as busy?** The grays 0, 119 and 238 fit one block exactly, but the encoder gets 38.3 dB, so a floor of 40 is refused as out of reach. A longer search would be slower, and would change the bytes of builds.
+5. **Should spare budget go to artwork that hasn't changed?** It does, for any block below `--good-enough` that can be improved. So repeating an update can send more, even after one with ample budget. Stopping that would need the build to record its artwork.
 
 ## Rules that must always hold
 1. Applying the patch to the old build gives exactly the new build's bytes.
@@ -18,6 +17,7 @@ The spec is silent on each of these.
 6. A damaged patch, or one for another build, never gives a player a wrong build.
 7. A busy block has at most a quarter more squared error than its fresh encoding.
 8. When no block is busy, `--allow-busy` changes nothing: not the build, the patch, the report or a refusal.
+9. Without `--replace`, `decode` never changes what an existing file holds.
 
 ## Other rules
 - Error counts red, green, blue and alpha equally, even where a pixel is transparent, since games keep other data in alpha. A picture without alpha is opaque, and still counts as four channels. Pixels past a picture's edge don't count.
@@ -29,5 +29,7 @@ The spec is silent on each of these.
 - The same inputs give the same bytes. Between upgrades of equal value, the earlier block wins.
 - Reports round decibels down, and give a block's place as the x and y of its top left pixel.
 - Nothing may be written over an input or over the other output, except that `apply` may replace the old build. An output that's a link counts as the place that it leads to, even if nothing is there yet. Applying a patch to the build that it makes succeeds and changes nothing.
+- `decode` follows no link in its output folder. A link, a folder or a pipe in a picture's place makes it exit 1, and so does a file in a folder's place. Without `--replace` it finds those before it writes any picture, and names whichever obstacle comes first.
+- If a file appears in a picture's place while `decode` runs, or another `decode` is saving that picture, it may exit 1 with some pictures written.
 - A build or a patch can't be written to a pipe or to standard output.
 - If `update` fails while saving, it may leave the new build with no patch, or have emptied the patch that was there. Running it again finishes the job. Two updates at once need different outputs.

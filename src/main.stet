@@ -20,7 +20,7 @@ type Command =
   | encode(art: cli.File, Output)  // encode a folder of pictures as a first build
   | update(art: cli.File, UpdateOptions)  // make the next build, and a patch that fits a budget
   | apply(build: cli.File, patch: cli.File, Output)  // apply a patch to the old build
-  | decode(build: cli.File, Output)  // write a build's textures to a folder, as pictures
+  | decode(build: cli.File, DecodeOptions)  // write a build's textures to a folder, as pictures
 
 data Output {
   out: cli.File,  // where to write the result
@@ -38,6 +38,11 @@ data UpdateOptions {
   // with at most a quarter more squared error than their fresh encoding;
   // every other block still has to reach the floor
   allow_busy: Bool,
+}
+
+data DecodeOptions {
+  out: cli.File,  // where to write the result
+  replace: Bool,  // replace files that hold something else, even original artwork
 }
 
 data ByteCount { bytes: Int }
@@ -59,6 +64,7 @@ data NoRelease { exit_code: u8, message: Text }
 
 Command is cli.Cli
 Output is cli.Cli { out as "-o --out" }
+DecodeOptions is cli.Cli { out as "-o --out" }
 
 UpdateOptions is cli.Cli {
   previous as "--old",
@@ -86,7 +92,7 @@ fn run(command: Command) {
     :encode(art, options) => encode(art, options.out)
     :update(art, options) => make_update(art, options)
     :apply(file, patch_file, options) => apply(file, patch_file, options.out)
-    :decode(file, options) => decode(file, options.out)
+    :decode(file, options) => decode(file, options)
   }
 }
 
@@ -172,23 +178,29 @@ fn apply(file: cli.File, patch_file: cli.File, out: cli.File) {
   save_build(next, out)
 }
 
-fn decode(file: cli.File, out: cli.File) {
+fn decode(file: cli.File, options: DecodeOptions) {
   // Of the calls that it can make, only `save_with` could change what a file holds.
-  claim io.Folder.save_with never called
+  claim if not options.replace { io.Folder.save_with never called }
   claim never uses files except [
     files.read,
     io.Folder.open_or_create,
     io.Folder.make_folders,
+    io.Folder.save_new,
     io.Folder.save_with,
+    io.Folder.sync,
   ]
 
   release = load_build(file)
-  folder = io.Folder.open_or_create(out.path())
+  folder = io.Folder.open_or_create(options.out.path())
   if io.stat(file.path()) is some(input) and artwork.would_replace(release, folder, input) {
-    fail clash(out, file)
+    fail clash(options.out, file)
   }
 
-  artwork.save_decoded(release, folder)
+  if options.replace {
+    artwork.replace_decoded(release, folder)
+  } else {
+    artwork.add_decoded(release, folder)
+  }
 }
 
 // Refuses an output that is, or is inside, something else that the command uses. A save follows a

@@ -319,7 +319,7 @@ test "a patch isn't saved over its build on a disk that ignores case" with scena
 test "a picture isn't saved over the build that it's decoded from" with scenarios {
   with_artwork(() => {
     expect_success("encode art -o empty/wall.pam")
-    expect run_command("decode empty/wall.pam -o empty")
+    expect run_command("decode empty/wall.pam -o empty{each("", " --replace")}")
       == refusal("writing empty would change empty/wall.pam")
     expect contents_of("empty/wall.pam").starts_with("TXB1")
     expect read_file_bytes("empty/ui/dot.pam") is none
@@ -526,5 +526,44 @@ test "a file that's saved while decode runs is left alone" with scenarios {
     if was_free is not none { expect contents_of("seen/a-b.pam") == contents.bytes }
     is_blocked = was_free == true and contents.bytes != contents_of("right/a-b.pam")
     expect outcome == if is_blocked { in_the_way("seen/a-b.pam") } else { CommandResult {} }
+  })
+}
+
+test "a link in the output folder isn't followed" with scenarios {
+  option = each("", " --replace")
+  (link, target) = each(
+    ("a.pam", "../art/a-b.pam"),
+    ("a.pam", "../right/a.pam"),
+    ("a.pam", "../art/new.pam"),
+    ("a", "../art"),
+  )
+
+  with_decoded(() => {
+    write_file("seen/.keep", "")
+    make_link("seen/{link}", system.any_path(target))
+    expect run_command("decode v1 -o seen{option}")
+      == refusal("\"seen/{link}\": it's a symbolic link, which isn't followed")
+    expect contents_of("art/a-b.pam") == one_pixel("rgb1").bytes
+    expect read_file_bytes("art/new.pam") is none and read_file_bytes("art/c.pam") is none
+  })
+}
+
+test "a decode that's interrupted can be run again, and its pictures then last" with scenarios {
+  with_decoded(() => {
+    // The pictures are saved one at a time, so just one is left to save.
+    missing = each(texture_names)
+    for name in texture_names {
+      if name != missing {
+        write_file("seen/{name}.pam", contents_of("right/{name}.pam"))
+      }
+    }
+
+    check_all_or_nothing("decode v1 -o seen")
+  })
+}
+
+test "two decodes into one folder act as if one ran after the other" with scenarios {
+  with_decoded(() => {
+    scenarios.check_concurrent("decode v1 -o seen", "decode v1 -o seen", busy: ["busy"])
   })
 }

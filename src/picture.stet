@@ -82,11 +82,13 @@ pub fn Picture.encode(self) -> List<fit.Fit> {
   parallel.filled_by(@dimensions.block_count(), position => fit.afresh(@tile(position)))
 }
 
-// Returns the red, green, blue and alpha of each pixel, row by row.
-pub simd fn render(dimensions: Dimensions, blocks: [Block]) -> List<u8> {
+// Returns the header, and then the red, green, blue and alpha of each pixel, row by row.
+pub simd fn render(dimensions: Dimensions, blocks: [Block], header: [u8] = []) -> List<u8> {
   require blocks.size == dimensions.block_count()
 
-  var samples = List.filled(dimensions.width * dimensions.height * channel_count, u8(0))
+  var file = copy header
+  file.grow_by(dimensions.width * dimensions.height * channel_count, 0)
+  edit samples = file[header.size..]
   for position, encoded in blocks {
     (left, top) = dimensions.corner_of(position)
     (columns, rows) = dimensions.extent_of(position)
@@ -101,7 +103,7 @@ pub simd fn render(dimensions: Dimensions, blocks: [Block]) -> List<u8> {
     }
   }
 
-  samples
+  file
 }
 
 // ## A picture's pixels, as the claims describe them

@@ -45,5 +45,6 @@ texpatch("encode art1 -o v1")
 texpatch(f"update art2 --old v1 -o v2 --patch patch --budget {BUDGET} --floor 28")
 texpatch("apply v1 patch -o patched")
 texpatch("decode patched -o seen")
+texpatch("decode patched -o seen")  # This compares each picture with the one that was saved.
 assert BUDGET - 10 < os.path.getsize("patch") <= BUDGET
 assert filecmp.cmp("v2", "patched", shallow=False)
