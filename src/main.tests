@@ -567,3 +567,19 @@ test "two decodes into one folder act as if one ran after the other" with scenar
     scenarios.check_concurrent("decode v1 -o seen", "decode v1 -o seen", busy: ["busy"])
   })
 }
+
+// ## Links in the artwork
+
+fn link_refusal(link: Str) -> CommandResult {
+  refusal("\"{link}\" is a link, and artwork can't have links in it")
+}
+
+test "an update refuses a linked folder, whose textures it would remove" with scenarios {
+  with_artwork(() => {
+    write_file("old/env/wall.ppm", stripes)
+    expect_success("encode old -o v1")
+    make_link("art/env", system.any_path(each("../old/env", "../nothing")))
+    expect run_update("--budget 1kB --floor 30") == link_refusal("art/env")
+    expect read_file_bytes("v2") is none and read_file_bytes("v2.patch") is none
+  })
+}
