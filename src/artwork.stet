@@ -22,7 +22,16 @@ pub fn each_picture(path: Path, visit: fn(Str, Picture)) {
   }
 }
 
+// Whether a folder has been listed, and any link in the listing is hidden.
+pub spec fn found_no_link() -> Bool {
+  any io.Folder.walk returned entries {
+    every entry in entries { entry.stat.kind is not :link or is_hidden(entry.name) }
+  }
+}
+
 fn list_sources(folder: io.Folder) -> List<Source> {
+  claim if succeeds { found_no_link() }
+
   var sources = List<Source>()
   for entry in folder.walk(enter: below => not is_hidden(below)) {
     if entry.stat.kind is :folder or is_hidden(entry.name) { continue }

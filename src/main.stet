@@ -97,6 +97,10 @@ fn run(command: Command) {
 }
 
 fn encode(art: cli.File, out: cli.File) {
+  // No build is made from artwork that has a link in it.
+  claim before save_build(_, _) { artwork.found_no_link() }
+  claim never uses files except [files.read, save_build]
+
   check_apart(out, art)
   var release = Build.new(), lines = List<Text>()
   artwork.each_picture(art.path(), (name, source) => {
@@ -118,6 +122,9 @@ fn make_update(art: cli.File, options: UpdateOptions) {
   }
 
   claim never uses files except [files.read, save_build, save_patch]
+
+  // No release is made from artwork that has a link in it.
+  claim before Survey.release(_, _) { artwork.found_no_link() }
 
   // The release is made on the terms that were asked for.
   claim before Survey.release(asked, limit) {

@@ -583,3 +583,33 @@ test "an update refuses a linked folder, whose textures it would remove" with sc
     expect read_file_bytes("v2") is none and read_file_bytes("v2.patch") is none
   })
 }
+
+test "any link in the artwork is refused, unless it's hidden" with scenarios {
+  (folder, is_in_hidden) = each(("art", false), ("art/ui/a.b", false), ("art/ui/.old/a", true))
+  name = each("env", "sky.ppm", "sky.png", ".env")
+  target = each("/here/empty", "/here/art", "/here/art/wall.ppm", "/here/nothing", name)
+  command = each("encode art -o v2", "update art --old v1 -o v2 --patch p --budget 99 --floor 30")
+  with_repainted_wall(() => {
+    write_file("{folder}/.keep", "")
+    without_link = run_command(command)
+    write_file("v2", "earlier")
+    write_file("p", "earlier")
+
+    make_link(system.any_path("{folder}/{name}"), system.any_path(target))
+    if is_in_hidden or name == ".env" {
+      expect run_command(command) == without_link and without_link.exit_code == 0
+    } else {
+      expect run_command(command) == link_refusal("{folder}/{name}")
+      expect contents_of("v2") == "earlier".bytes and contents_of("p") == "earlier".bytes
+    }
+  })
+}
+
+test "the artwork folder itself may be a link" with scenarios {
+  with_repainted_wall(() => {
+    make_link("linked", "art")
+    expect_success("encode linked -o v2")
+    expect_success("update linked --old v1 -o v3 --patch p --budget 1kB --floor 40")
+    expect contents_of("v3").size == contents_of("v1").size
+  })
+}
