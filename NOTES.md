@@ -3,10 +3,9 @@
 ## Open questions
 The spec is silent on each of these.
 1. **Should a build carry a checksum?** It has none. If a byte of a block is damaged in the team's copy, `update` succeeds, and makes a patch that every player's `apply` refuses as being for another build. A checksum would catch that, but changes the build format.
-2. **Should a linked folder in the artwork be refused?** It's skipped with a warning, so moving a subfolder and leaving a link makes a patch that removes its textures. It could be refused, as a linked picture is, or followed.
-3. **Should two updates with the same outputs take turns?** They don't. Both can succeed and leave one's build beside the other's patch. A lock would prevent that.
-4. **Should a fresh encoding search harder before a block counts as busy?** The grays 0, 119 and 238 fit one block exactly, but the encoder gets 38.3 dB, so a floor of 40 is refused as out of reach. A longer search would be slower, and would change the bytes of builds.
-5. **Should spare budget go to artwork that hasn't changed?** It does, for any block below `--good-enough` that can be improved. So repeating an update can send more, even after one with ample budget. Stopping that would need the build to record its artwork.
+2. **Should two updates with the same outputs take turns?** They don't. Both can succeed and leave one's build beside the other's patch. A lock would prevent that.
+3. **Should a fresh encoding search harder before a block counts as busy?** The grays 0, 119 and 238 fit one block exactly, but the encoder gets 38.3 dB, so a floor of 40 is refused as out of reach. A longer search would be slower, and would change the bytes of builds.
+4. **Should spare budget go to artwork that hasn't changed?** It does, for any block below `--good-enough` that can be improved. So repeating an update can send more, even after one with ample budget. Stopping that would need the build to record its artwork.
 
 ## Rules that must always hold
 1. Applying the patch to the old build gives exactly the new build's bytes.
@@ -18,12 +17,13 @@ The spec is silent on each of these.
 7. A busy block has at most a quarter more squared error than its fresh encoding.
 8. When no block is busy, `--allow-busy` changes nothing: not the build, the patch, the report or a refusal.
 9. Without `--replace`, `decode` never changes what an existing file holds.
+10. No build or patch is made from artwork that has a link in it, unless the link is hidden.
 
 ## Other rules
 - Error counts red, green, blue and alpha equally, even where a pixel is transparent, since games keep other data in alpha. A picture without alpha is opaque, and still counts as four channels. Pixels past a picture's edge don't count.
 - A texture's name is its path in the artwork folder, less the extension. Two pictures with one name are refused, and so is a folder with none.
 - A picture file holds one picture and nothing after it. Just one byte of whitespace comes between its header and its samples, so a comment there is refused.
-- Hidden files and folders are ignored, and other files that aren't .ppm or .pam are skipped with a warning. Links inside the folder aren't followed: one that's named like a picture is refused, and any other is skipped with the warning.
+- Hidden files and folders are ignored, and other files that aren't .ppm or .pam are skipped with a warning. A hard link counts as a plain file. Of several symbolic links, a refusal names just the first.
 - A texture reuses blocks only from an old one with the same name and size. Any other is sent whole, out of the budget. One that's missing from the artwork is removed, and the report says so.
 - Even a patch that changes nothing takes about 71 bytes, and 2 more for each 16,384 blocks.
 - The same inputs give the same bytes. Between upgrades of equal value, the earlier block wins.

@@ -36,6 +36,11 @@ fn list_sources(folder: io.Folder) -> List<Source> {
   for entry in folder.walk(enter: below => not is_hidden(below)) {
     if entry.stat.kind is :folder or is_hidden(entry.name) { continue }
 
+    // A link may stand for any number of textures, which a patch would remove if it were skipped.
+    if entry.stat.kind is :link {
+      fail error.other("{folder.name_of(entry.name)} is a link, and artwork can't have links in it")
+    }
+
     (name, extension) = entry.name.cut_last('.')
     if extension?.lower_ascii() is some("ppm" | "pam") {
       sources.push(Source { name, file: entry.name })

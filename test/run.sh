@@ -27,6 +27,16 @@ expect_text seen/wall.pam xyz
 expect_exit 1 "$PROGRAM" encode missing -o v1
 expect_text err 'no such file or folder'
 
+# The artwork folder may be a link, but can't have one inside it.
+ln -s art linked
+expect_exit 0 "$PROGRAM" encode linked -o v1
+ln -s ../seen art/env
+expect_exit 1 "$PROGRAM" update linked --old v1 --budget 1kB --floor 30 -o v2 --patch patch
+expect_text err '"linked/env" is a link'
+[ ! -e v2 ]
+[ ! -e patch ]
+rm art/env
+
 # A pipe can't be saved to, and isn't waited on.
 mkfifo pipe
 expect_exit 1 timeout 10 "$PROGRAM" update art --old v1 --budget 1kB --floor 30 -o v2 --patch pipe
