@@ -613,3 +613,26 @@ test "the artwork folder itself may be a link" with scenarios {
     expect contents_of("v3").size == contents_of("v1").size
   })
 }
+
+// ## Textures whose pictures collide
+
+fn expect_collision(outcome: CommandResult, outer: Str, inner: Str) {
+  message = "can't decode both {outer} and {inner}: one's picture would be the other's folder"
+  expect CommandResult { ..outcome, stderr: outcome.stderr.replace("\"", "") } == refusal(message)
+}
+
+test "decode writes nothing if one picture would be another's folder" with scenarios {
+  pixel = "P6 1 1 255\nABC"
+  scenarios.run(
+    main,
+    autostart: false,
+    files: [("art/a.ppm", pixel), ("art/a.pam/b.ppm", pixel)],
+    () => {
+      expect run_command("encode art -o v1")
+        == CommandResult { stdout: "a: exact\na.pam/b: exact\n" }
+      outcome = run_command("decode v1 -o seen{each("", " --replace")}")
+      expect read_file_bytes("seen/a.pam") is none
+      expect_collision(outcome, "a", "a.pam/b")
+    },
+  )
+}
