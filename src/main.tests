@@ -636,3 +636,31 @@ test "decode writes nothing if one picture would be another's folder" with scena
     },
   )
 }
+
+// These are in order. Some collide, and others only come close, or come between two that do.
+const close_names: List<Text> = [
+  "a", "a.pam", "a.pam-x/b", "a.pam.pam/b", "a.pam/b", "a.pam/b.pam/c/d", "a.pamx/b", "a/b",
+]
+
+test "any textures are all decoded, unless one's picture is above another's" with scenarios {
+  (chosen, option) = (each(1..1 << close_names.size), each("", " --replace"))
+  var names = List<Text>()
+  for i, name in close_names {
+    if ((chosen >> i) & 1) == 1 { names.push(name) }
+  }
+
+  scenarios.run(main, autostart: false, () => {
+    for name in names { write_file("art/{name}.ppm", "P6 1 1 255\nABC") }
+    expect_success("encode art -o v1")
+    outcome = run_command("decode v1 -o seen{option}")
+    written = names.count(name => read_file_bytes("seen/{name}.pam") is not none)
+    for outer in names {
+      inner = names.first_where(name => name.starts_with("{outer}.pam/")) else continue
+      expect written == 0
+      expect_collision(outcome, outer, inner)
+      return
+    }
+
+    expect outcome == CommandResult {} and written == names.size
+  })
+}
