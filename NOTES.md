@@ -31,5 +31,6 @@ The spec is silent on each of these.
 - Nothing may be written over an input or over the other output, except that `apply` may replace the old build. An output that's a link counts as the place that it leads to, even if nothing is there yet. Applying a patch to the build that it makes succeeds and changes nothing.
 - `decode` follows no link in its output folder. A link, a folder or a pipe in a picture's place makes it exit 1, and so does a file in a folder's place. Without `--replace` it finds those before it writes any picture, and names whichever obstacle comes first.
 - If a file appears in a picture's place while `decode` runs, or another `decode` is saving that picture, it may exit 1 with some pictures written.
+- `decode` compares textures' names exactly. On a disk that ignores case, two that differ only in case share a picture's place, so it may stop at the second, or with `--replace` write it over the first.
 - A build or a patch can't be written to a pipe or to standard output.
 - If `update` fails while saving, it may leave the new build with no patch, or have emptied the patch that was there. Running it again finishes the job. Two updates at once need different outputs.

@@ -66,6 +66,20 @@ fn is_hidden(path: Str) -> Bool { path.starts_with(".") or path.contains("/.") }
 
 fn decoded_name(texture: Texture) -> Text { "{texture.name}.pam" }
 
+// Refuses a build in which one texture's picture would have to be a folder above another's.
+pub fn check_names(release: Build) {
+  for outer in release.textures {
+    // The names are sorted, so if any has this prefix, the first that doesn't sort before it does.
+    prefix = "{decoded_name(outer)}/"
+    position = release.textures.partition_point(texture => texture.name < prefix)
+    if release.textures.get(position) is some(inner) and inner.name.starts_with(prefix) {
+      fail error.other(
+        "can't decode {outer.name} and {inner.name}: one's picture would be the other's folder"
+      )
+    }
+  }
+}
+
 // Whether this file is in the place of one of the build's pictures.
 pub fn would_replace(release: Build, folder: io.Folder, file: io.Stat) -> Bool {
   release.textures.any(texture => {

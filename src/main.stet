@@ -198,6 +198,7 @@ fn decode(file: cli.File, options: DecodeOptions) {
   ]
 
   release = load_build(file)
+  artwork.check_names(release)
   folder = io.Folder.open_or_create(options.out.path())
   if io.stat(file.path()) is some(input) and artwork.would_replace(release, folder, input) {
     fail clash(options.out, file)

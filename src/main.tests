@@ -617,7 +617,7 @@ test "the artwork folder itself may be a link" with scenarios {
 // ## Textures whose pictures collide
 
 fn expect_collision(outcome: CommandResult, outer: Str, inner: Str) {
-  message = "can't decode both {outer} and {inner}: one's picture would be the other's folder"
+  message = "can't decode {outer} and {inner}: one's picture would be the other's folder"
   expect CommandResult { ..outcome, stderr: outcome.stderr.replace("\"", "") } == refusal(message)
 }
 
