@@ -48,3 +48,12 @@ texpatch("decode patched -o seen")
 texpatch("decode patched -o seen")  # This compares each picture with the one that was saved.
 assert BUDGET - 10 < os.path.getsize("patch") <= BUDGET
 assert filecmp.cmp("v2", "patched", shallow=False)
+
+# A patch that adds every texture is about as large as the build, and has to be saved whole too.
+Path("art0").mkdir(exist_ok=True)
+Path("art0/dot.ppm").write_bytes(b"P6 1 1 255\nrgb")
+texpatch("encode art0 -o v0")
+texpatch(f"update art1 --old v0 -o v2 --patch patch --budget {COUNT * 20}MB --floor 28")
+assert os.path.getsize("patch") > COUNT * SIDE * SIDE
+texpatch("apply v0 patch -o patched")
+assert filecmp.cmp("v2", "patched", shallow=False)
