@@ -117,11 +117,19 @@ fn encode(art: cli.File, out: cli.File) {
 fn make_update(art: cli.File, options: UpdateOptions) {
   // Nothing is written unless there's a release that has passed its checks.
   claim before save_build(saved, _) { last Survey.release returned made and saved == made.build }
-  claim before save_patch(saved, _) {
+  claim before io.save(_, saved, _) {
     last Survey.release returned made and (saved == made.patch or saved.is_empty())
   }
 
-  claim never uses files except [files.read, save_build, save_patch]
+  // An update that succeeds has saved that release's whole patch, where it was asked to.
+  claim if succeeds {
+    last Survey.release returned made
+      and last io.save(path, saved, _) returned _
+      and path == options.patch.path()
+      and saved == made.patch
+  }
+
+  claim never uses files except [files.read, save_build, io.save]
 
   // No release is made from artwork that has a link in it.
   claim before Survey.release(_, _) { artwork.found_no_link() }
