@@ -18,6 +18,7 @@ The spec is silent on each of these.
 8. When no block is busy, `--allow-busy` changes nothing: not the build, the patch, the report or a refusal.
 9. Without `--replace`, `decode` never changes what an existing file holds.
 10. No build or patch is made from artwork that has a link in it, unless the link is hidden.
+11. The saved patch is, byte for byte, the one that was checked.
 
 ## Other rules
 - Error counts red, green, blue and alpha equally, even where a pixel is transparent, since games keep other data in alpha. A picture without alpha is opaque, and still counts as four channels. Pixels past a picture's edge don't count.

@@ -129,7 +129,7 @@ fn make_update(art: cli.File, options: UpdateOptions) {
       and saved == made.patch
   }
 
-  claim never uses files except [files.read, save_build, io.save]
+  claim never uses files except [files.read, save_build, io.save, check_replaceable]
 
   // No release is made from artwork that has a link in it.
   claim before Survey.release(_, _) { artwork.found_no_link() }
@@ -238,9 +238,21 @@ fn save_build(release: Build, out: cli.File) {
   io.save_with(out.path(), fill: add => release.write(add))
 }
 
-// Unlike `io.save`, this refuses standard output, where the report would run on from the patch.
+// This uses `io.save` so that claims can name the bytes, which they can't with `io.save_with`.
 fn save_patch(contents: [u8], out: cli.File) {
-  io.save_with(out.path(), fill: add => add(contents))
+  check_replaceable(out)
+  io.save(out.path(), contents)
+}
+
+data Abandoned {}
+
+// `io.save` writes straight to a device or to standard output, where the report would run on from
+// the patch. `io.save_with` refuses those, so this begins such a save and then abandons it.
+fn check_replaceable(out: cli.File) {
+  claim io.save_with never returned _
+  claim never uses files except [io.save_with]
+
+  io.save_with(out.path(), fill: _ => fail Abandoned {}) catch Abandoned(_) {}
 }
 
 fn print_lines(lines: [Text]) {

@@ -61,6 +61,15 @@ for command in 'encode art -o' 'apply v1 patch -o' \
   rm nothing
 done
 
+# Standard output is refused even if it leads to a file that already holds the very same patch.
+cp patch printed
+print_patch() {
+  "$PROGRAM" update art --old v1 --budget 1kB --floor 30 -o v2 --patch /dev/stdout >> printed
+}
+
+expect_exit 1 print_patch
+cmp patch printed
+
 expect_exit 0 "$PROGRAM" --help
 expect_text out usage
 expect_exit 0 "$PROGRAM" update --help
