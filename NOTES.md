@@ -1,11 +1,7 @@
 # Notes
 
 ## Open questions
-The spec is silent on each of these.
-1. **Should a build carry a checksum?** It has none. If a byte of a block is damaged in the team's copy, `update` succeeds, and makes a patch that every player's `apply` refuses as being for another build. A checksum would catch that, but changes the build format.
-2. **Should two updates with the same outputs take turns?** They don't. Both can succeed and leave one's build beside the other's patch. A lock would prevent that.
-3. **Should a fresh encoding search harder before a block counts as busy?** The grays 0, 119 and 238 fit one block exactly, but the encoder gets 38.3 dB, so a floor of 40 is refused as out of reach. A longer search would be slower, and would change the bytes of builds.
-4. **Should spare budget go to artwork that hasn't changed?** It does, for any block below `--good-enough` that can be improved. So repeating an update can send more, even after one with ample budget. Stopping that would need the build to record its artwork.
+None.
 
 ## Rules that must always hold
 1. Applying the patch to the old build gives exactly the new build's bytes.
@@ -34,4 +30,4 @@ The spec is silent on each of these.
 - If a file appears in a picture's place while `decode` runs, or another `decode` is saving that picture, it may exit 1 with some pictures written.
 - `decode` compares textures' names exactly. On a disk that ignores case, two that differ only in case share a picture's place, so it may stop at the second, or with `--replace` write it over the first.
 - A build or a patch can't be written to a pipe or to standard output.
-- If `update` fails while saving, it may leave the new build with no patch, or have emptied the patch that was there. Running it again finishes the job. Two updates at once need different outputs.
+- If `update` fails while saving, it may leave the new build with no patch, or have emptied the patch that was there. Running it again finishes the job.
