@@ -117,8 +117,10 @@ fn encode(art: cli.File, out: cli.File) {
 fn make_update(art: cli.File, options: UpdateOptions) {
   // Nothing is written unless there's a release that has passed its checks.
   claim before save_build(saved, _) { last Survey.release returned made and saved == made.build }
-  claim before io.save(_, saved, _) {
-    last Survey.release returned made and (saved == made.patch or saved.is_empty())
+  claim before io.save(path, saved, _) {
+    last Survey.release returned made
+      and path == options.patch.path()
+      and (saved == made.patch or saved.is_empty())
   }
 
   // An update that succeeds has saved that release's whole patch, where it was asked to.
