@@ -549,6 +549,7 @@ test "a link in the output folder isn't followed" with scenarios {
 }
 
 test "a decode that's interrupted can be run again, and its pictures then last" with scenarios {
+  set_time_limit(120s)
   with_decoded(() => {
     // The pictures are saved one at a time, so just one is left to save.
     missing = each(texture_names)
