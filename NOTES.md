@@ -1,27 +1,33 @@
 # Notes
 
 ## Open questions
-None.
+- Should `apply` have a limit on the size of the build that it makes? A source may serve any number of textures, so a small patch can now stand for a build that doesn't fit in memory. Someone could forge one, with or without the right SHA-256. The ticket gives no limit, so there's none.
 
 ## Rules that must always hold
-1. Applying the patch to the old build gives exactly the new build's bytes.
+1. Applying the patch to the old build gives exactly the new build's bytes, whether or not it borrows.
 2. The patch file is never larger than the budget.
-3. No block ships below the quality floor if keeping it, replacing half or encoding afresh would reach it, even if its artwork hasn't changed. Any other block is busy, and ships only with `--allow-busy`. Error is measured against the current artwork, however many releases a block has been kept for.
+3. No block ships below the quality floor if keeping it, replacing half or encoding afresh would reach it, even if its artwork hasn't changed. Any other block is busy, and ships only with `--allow-busy`. Error is measured against the current artwork, however many releases a block has been kept for, and even if it's borrowed.
 4. If the floor can't fit the budget, the command says so and writes nothing. It never says so when some choice among the candidates would fit.
-5. The floor is paid for first, and the rest of the budget goes where error falls most, across all textures. Nobody downloads a block that's no better than the one they have.
+5. The floor is paid for first, and the rest of the budget goes where error falls most, across all textures. Nobody downloads a block that's no better than the one they have, except in a texture that's sent whole.
 6. A damaged patch, or one for another build, never gives a player a wrong build.
 7. A busy block has at most a quarter more squared error than its fresh encoding.
 8. When no block is busy, `--allow-busy` changes nothing: not the build, the patch, the report or a refusal.
 9. Without `--replace`, `decode` never changes what an existing file holds.
 10. No build or patch is made from artwork that has a link in it, unless the link is hidden.
 11. The saved patch is, byte for byte, the one that was checked.
+12. No texture takes more of the patch by borrowing than it would if sent whole. So an update that succeeds without `--borrow` succeeds with it, on the same budget.
+13. If a texture has a source and is sent whole, each of its blocks is no worse than its fresh encoding.
+14. When no texture has a source, `--borrow` changes nothing: not the build, the patch, the report or a refusal.
 
 ## Other rules
 - Error counts red, green, blue and alpha equally, even where a pixel is transparent, since games keep other data in alpha. A picture without alpha is opaque, and still counts as four channels. Pixels past a picture's edge don't count.
 - A texture's name is its path in the artwork folder, less the extension. Two pictures with one name are refused, and so is a folder with none.
 - A picture file holds one picture and nothing after it. Just one byte of whitespace comes between its header and its samples, so a comment there is refused.
 - Hidden files and folders are ignored, and other files that aren't .ppm or .pam are skipped with a warning. A hard link counts as a plain file. Of several symbolic links, a refusal names just the first.
-- A texture reuses blocks only from an old one with the same name and size. Any other is sent whole, out of the budget. One that's missing from the artwork is removed, and the report says so.
+- Without `--borrow`, a texture reuses blocks only from an old one with the same name and size. Any other is sent whole, out of the budget. One that's missing from the artwork is removed, and the report says so, even if it's a source.
+- With `--borrow`, any other gets at most one source, as it is in the old build: the texture with its name, or else the one of its size with the least total error against the new artwork, with ties going to the first name. A source may serve several textures, and may itself be changed or removed.
+- A borrowing texture costs what it would if new, less 16 bytes for each block that has a source block, plus 10 or 18 for each of those that's replaced, plus 2 to name the source. Naming it takes 3 or 4 bytes if the old build has 128 to 16,383 textures, and up to 2 more for each 128 times as many.
+- If that comes to as much as sending it whole, it's sent whole and reported as new. Each block is then the best of its candidates, and the fresh one on a tie. Spare budget is shared out at 10 and 18 bytes a block, and what's freed when it makes a texture whole isn't spent again.
 - Even a patch that changes nothing takes about 71 bytes, and 2 more for each 16,384 blocks.
 - The same inputs give the same bytes. Between upgrades of equal value, the earlier block wins.
 - Reports round decibels down, and give a block's place as the x and y of its top left pixel.
