@@ -56,6 +56,14 @@ pub spec fn Build.block_at(self, name: Str, dimensions: Dimensions, position: In
   @blocks.get(texture.start + position)
 }
 
+// Returns the block that the texture at `lender` has at the same x and y as one of another texture.
+pub inline fn Build.lent_block(self, lender: Size, borrower: Dimensions, position: Size) -> Block? {
+  require lender < @textures.size
+
+  texture = @textures[lender]
+  @blocks[texture.start + (try borrower.same_place_in(texture.dimensions, position))]
+}
+
 // The position of the texture that a block belongs to.
 pub spec fn Build.owner_of(self, position: Int) -> Int {
   require 0 <= position < @blocks.size
@@ -119,9 +127,7 @@ pub fn Build.put_texture(self, texture: Texture, edit output: List<u8>) {
 
   claim output == old output + @texture_bytes(texture)
 
-  cursor.put_length_prefixed(edit output, texture.name)
-  output.put_le32(u32(texture.dimensions.width))
-  output.put_le32(u32(texture.dimensions.height))
+  put_heading(texture, edit output)
   blocks = @blocks_of(texture)
   for i, encoded in blocks {
     invariant output == old output + heading_bytes(texture) + blocks_bytes(blocks[..i])
@@ -129,6 +135,14 @@ pub fn Build.put_texture(self, texture: Texture, edit output: List<u8>) {
     output.put_le64(encoded.colors)
     output.put_le64(encoded.indexes)
   }
+}
+
+pub fn put_heading(texture: Texture, edit output: List<u8>) {
+  claim output == old output + heading_bytes(texture)
+
+  cursor.put_length_prefixed(edit output, texture.name)
+  output.put_le32(u32(texture.dimensions.width))
+  output.put_le32(u32(texture.dimensions.height))
 }
 
 pub fn read(file: [u8]) -> Build fails Damaged {
@@ -180,7 +194,7 @@ pub fn Build.read_texture(edit self, edit input: Cursor) fails Damaged | cursor.
   @add(name, dimensions, read_blocks(dimensions.block_count(), edit input))
 }
 
-fn read_heading(edit input: Cursor) -> (Text, Dimensions) fails Damaged | cursor.Error {
+pub fn read_heading(edit input: Cursor) -> (Text, Dimensions) fails Damaged | cursor.Error {
   claim every texture: Texture {
     if (old input.rest).starts_with(heading_bytes(texture)) {
       succeeds
@@ -230,7 +244,7 @@ pub spec fn Build.texture_bytes(self, texture: Texture) -> List<u8> {
   heading_bytes(texture) + blocks_bytes(@blocks.slice(texture.start, texture.end) else [])
 }
 
-spec fn heading_bytes(texture: Texture) -> List<u8> {
+pub spec fn heading_bytes(texture: Texture) -> List<u8> {
   leb128.encoding(texture.name.size)
     + texture.name.bytes
     + u32(texture.dimensions.width).le_bytes()

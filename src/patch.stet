@@ -5,13 +5,19 @@
 //   the layout, which lists the new build's textures: a varint for the number of entries, and each
 //     either  a varint n above 0 and a varint i, to reuse n old textures starting with the ith
 //     or      a varint 0 and a new texture, as it's written in a build
+//     or      a byte from 1 to 127, a varint for the number of old textures, and a varint i, and
+//             then a texture that borrows blocks from the ith old one (see borrowed.stet).
+//             The byte is 1 + i % 127. To an older `apply`, this reuses textures that aren't there
 //   the edits to the blocks of all those textures (see edits.stet)
 import cursor { Cursor }
 import leb128
 import parallel
 import sha256 { Sha256 }
+import ./block
+import ./borrowed
 import ./build { Build, Damaged }
 import ./edits
+import ./picture { Dimensions }
 
 const magic = "TXP1"
 const digest_size = 32
@@ -19,30 +25,47 @@ const header_size = magic.size + 2 * digest_size
 
 pub type Refusal = wrong_build | damaged
 
-// An entry of the layout. `first` is a position in the old build, and `position` in the new one.
-type Entry = reused(first: Size, count: Size) | added(position: Size)
+// An entry of the layout. `position` is in the new build, and `first` and `lender` in the old one.
+type Entry =
+  | reused(first: Size, count: Size)
+  | added(position: Size)
+  | borrowed(position: Size, lender: Size)
 
-pub fn between(previous: Build, next: Build) -> List<u8> {
+// For each texture of the new build that borrows, the position of the old one that it borrows from.
+pub type Lenders = Map<Size, Size>
+
+pub fn between(previous: Build, next: Build, lenders: Lenders = Map()) -> List<u8> {
+  spec laid_out = unedited(previous, next, lenders)
   claim result
     == "TXP1".bytes
       + digest(previous)
       + digest(next)
-      + body_bytes(layout_of(previous, unedited(previous, next)), unedited(previous, next), next)
+      + body_bytes(layout_of(previous, laid_out, lenders), previous, laid_out, next)
 
   (old_digest, new_digest) = parallel.both_complete(() => digest(previous), () => digest(next))
   var output = concat([magic, old_digest, new_digest])
-  base = unedited(previous, next)
-  put_layout(previous, base, edit output)
+  base = unedited(previous, next, lenders)
+  put_layout(previous, base, lenders, edit output)
   edits.put(base.blocks, next.blocks, edit output)
   output
 }
 
 // Returns the size of the patch if it edits no block. That depends only on which textures there
-// are.
-pub fn overhead(previous: Build, next: Build) -> Size {
+// are, and what they borrow from.
+pub fn overhead(previous: Build, next: Build, lenders: Lenders = Map()) -> Size {
   var layout = List<u8>()
-  put_layout(previous, next, edit layout)
+  put_layout(previous, next, lenders, edit layout)
   header_size + layout.size + edits.overhead(next.blocks.size)
+}
+
+// Returns how much smaller the overhead is if a texture borrows than if it's sent whole.
+pub fn saving(previous: Build, lender: Size, borrower: Dimensions) -> Int {
+  // Either entry starts with one byte, and only one that borrows goes on to these.
+  var naming = List<u8>()
+  leb128.put(edit naming, u64(previous.textures.size))
+  leb128.put(edit naming, u64(lender))
+  block.encoded_size * borrower.blocks_shared_with(previous.textures[lender].dimensions)
+    - naming.size
 }
 
 // A build that has been patched already is returned as it is, so an installer can safely retry.
@@ -68,8 +91,8 @@ pub fn apply(previous: Build, file: [u8]) -> Build fails Refusal {
 }
 
 // Applying a patch gives exactly the build that it was made for.
-pub proof fn round_trip(previous: Build, next: Build) {
-  claim apply(previous, between(previous, next)) == next
+pub proof fn round_trip(previous: Build, next: Build, lenders: Lenders) {
+  claim apply(previous, between(previous, next, lenders)) == next
 }
 
 fn digest(release: Build) -> [u8; digest_size] {
@@ -93,15 +116,24 @@ fn digest(release: Build) -> [u8; digest_size] {
   hash.digest()
 }
 
-fn layout_of(previous: Build, next: Build) -> List<Entry> {
-  claim if keeps_old_blocks(previous, next) { lays_out(result, previous, next, next.textures.size) }
+fn layout_of(previous: Build, next: Build, lenders: Lenders) -> List<Entry> {
+  claim if keeps_old_blocks(previous, next, lenders) {
+    lays_out(result, previous, next, next.textures.size)
+  }
 
   var entries = List<Entry>()
   for position, texture in next.textures {
-    invariant if keeps_old_blocks(previous, next) { lays_out(entries, previous, next, position) }
+    invariant if keeps_old_blocks(previous, next, lenders) {
+      lays_out(entries, previous, next, position)
+    }
 
     source = previous.find(texture.name, texture.dimensions) else {
-      entries.push(:added(position))
+      if lenders.get(position) is some(lender) {
+        entries.push(:borrowed(position, lender))
+      } else {
+        entries.push(:added(position))
+      }
+
       continue
     }
 
@@ -115,16 +147,16 @@ fn layout_of(previous: Build, next: Build) -> List<Entry> {
   entries
 }
 
-fn put_layout(previous: Build, next: Build, edit output: List<u8>) {
-  claim output == old output + layout_bytes(layout_of(previous, next), next)
+fn put_layout(previous: Build, next: Build, lenders: Lenders, edit output: List<u8>) {
+  claim output == old output + layout_bytes(layout_of(previous, next, lenders), previous, next)
 
-  entries = layout_of(previous, next)
+  entries = layout_of(previous, next, lenders)
   leb128.put(edit output, u64(entries.size))
   for i, entry in entries {
     invariant output
       == old output
         + leb128.encoding(entries.size)
-        + entries[..i].flat_map(done => entry_bytes(done, next))
+        + entries[..i].flat_map(done => entry_bytes(done, previous, next))
 
     match entry {
       :reused(first, count) => {
@@ -135,20 +167,34 @@ fn put_layout(previous: Build, next: Build, edit output: List<u8>) {
         leb128.put(edit output, 0)
         next.put_texture(next.textures[position], edit output)
       }
+      :borrowed(position, lender) => {
+        leb128.put(edit output, u64(check_digit(lender)))
+        leb128.put(edit output, u64(previous.textures.size))
+        leb128.put(edit output, u64(lender))
+        texture = next.textures[position]
+        borrowed.put(previous, lender, texture, next.blocks_of(texture), edit output)
+      }
     }
   }
 }
 
 // Returns the build that the layout alone gives a player.
-fn unedited(previous: Build, next: Build) -> Build {
-  claim result.textures == next.textures and keeps_old_blocks(previous, result)
+fn unedited(previous: Build, next: Build, lenders: Lenders = Map()) -> Build {
+  claim result.textures == next.textures and keeps_old_blocks(previous, result, lenders)
 
   var base = Build.new()
   for i, texture in next.textures {
-    invariant base.textures == next.textures[..i] and keeps_old_blocks(previous, base)
+    invariant base.textures == next.textures[..i] and keeps_old_blocks(previous, base, lenders)
 
     if previous.find(texture.name, texture.dimensions) is some(source) {
       base.add(texture.name, texture.dimensions, previous.blocks_of(previous.textures[source]))
+    } else if lenders.get(i) is some(lender) {
+      own = next.blocks_of(texture)
+      blocks = List.filled_by(own.size, at => {
+        previous.lent_block(lender, texture.dimensions, at) else own[at]
+      })
+
+      base.add(texture.name, texture.dimensions, blocks)
     } else {
       base.add(texture.name, texture.dimensions, next.blocks_of(texture))
     }
@@ -163,7 +209,7 @@ fn read_body(previous: Build, body: [u8]) -> Build fails Damaged | cursor.Error 
       every next: Build {
         if lays_out(entries, previous, base, base.textures.size)
             and base.textures == next.textures
-            and body == body_bytes(entries, base, next) {
+            and body == body_bytes(entries, previous, base, next) {
           succeeds and result == next
         }
       }
@@ -180,8 +226,10 @@ fn read_layout(previous: Build, edit input: Cursor) -> Build fails Damaged | cur
   claim every entries: List<Entry> {
     every base: Build {
       if lays_out(entries, previous, base, base.textures.size)
-          and (old input.rest).starts_with(layout_bytes(entries, base)) {
-        succeeds and result == base and old input.rest == layout_bytes(entries, base) + input.rest
+          and (old input.rest).starts_with(layout_bytes(entries, previous, base)) {
+        succeeds
+          and result == base
+          and old input.rest == layout_bytes(entries, previous, base) + input.rest
       }
     }
   }
@@ -192,13 +240,13 @@ fn read_layout(previous: Build, edit input: Cursor) -> Build fails Damaged | cur
     invariant every entries: List<Entry> {
       every base: Build {
         if lays_out(entries, previous, base, base.textures.size)
-            and (old input.rest).starts_with(layout_bytes(entries, base)) {
+            and (old input.rest).starts_with(layout_bytes(entries, previous, base)) {
           count == entries.size
             and found.is_start_of(base)
             and found.textures.size == texture_count(entries[..i])
             and old input.rest
               == leb128.encoding(count)
-                + entries[..i].flat_map(done => entry_bytes(done, base))
+                + entries[..i].flat_map(done => entry_bytes(done, previous, base))
                 + input.rest
         }
       }
@@ -215,11 +263,11 @@ fn read_entry(previous: Build, edit next: Build, edit input: Cursor) fails Damag
     every base: Build {
       if (old next).is_start_of(base)
           and entry.stands_for(previous, base, old next.textures.size)
-          and (old input.rest).starts_with(entry_bytes(entry, base)) {
+          and (old input.rest).starts_with(entry_bytes(entry, previous, base)) {
         succeeds
           and next.is_start_of(base)
           and next.textures.size == old next.textures.size + entry.texture_count()
-          and old input.rest == entry_bytes(entry, base) + input.rest
+          and old input.rest == entry_bytes(entry, previous, base) + input.rest
       }
     }
   }
@@ -227,8 +275,16 @@ fn read_entry(previous: Build, edit next: Build, edit input: Cursor) fails Damag
   count = input.varint_size()
   if count == 0 { return next.read_texture(edit input) }
 
-  reuse(previous, input.varint_size(), count, edit next)
+  first = input.varint_size()
+  if first != previous.textures.size { return reuse(previous, first, count, edit next) }
+
+  lender = input.varint_size()
+  if lender >= previous.textures.size or count != check_digit(lender) { fail Damaged {} }
+  borrowed.read(previous, lender, edit next, edit input)
 }
+
+// The digests can't show damage that names another lender with the same blocks.
+fn check_digit(lender: Size) -> Size { 1 + lender % 127 }
 
 fn reuse(previous: Build, first: Size, count: Size, edit next: Build) fails Damaged {
   claim every base: Build {
@@ -248,7 +304,7 @@ fn reuse(previous: Build, first: Size, count: Size, edit next: Build) fails Dama
       }
     }
 
-    // No texture can be reused twice, so a small patch can't fill memory.
+    // No texture can be reused twice. A copy has to borrow, under a name of its own.
     if not next.can_add(texture.name) { fail Damaged {} }
     next.add(texture.name, texture.dimensions, previous.blocks_of(texture))
   }
@@ -257,20 +313,27 @@ fn reuse(previous: Build, first: Size, count: Size, edit next: Build) fails Dama
 // ## The format, as the claims describe it
 // `base` is the build that the layout gives, before any edit.
 
-spec fn body_bytes(entries: [Entry], base: Build, next: Build) -> List<u8> {
-  layout_bytes(entries, base) + edits.pages_from(0, base.blocks, next.blocks)
+spec fn body_bytes(entries: [Entry], previous: Build, base: Build, next: Build) -> List<u8> {
+  layout_bytes(entries, previous, base) + edits.pages_from(0, base.blocks, next.blocks)
 }
 
-spec fn layout_bytes(entries: [Entry], base: Build) -> List<u8> {
-  leb128.encoding(entries.size) + entries.flat_map(entry => entry_bytes(entry, base))
+spec fn layout_bytes(entries: [Entry], previous: Build, base: Build) -> List<u8> {
+  leb128.encoding(entries.size) + entries.flat_map(entry => entry_bytes(entry, previous, base))
 }
 
-spec fn entry_bytes(entry: Entry, base: Build) -> List<u8> {
+spec fn entry_bytes(entry: Entry, previous: Build, base: Build) -> List<u8> {
   match entry {
     :reused(first, count) => leb128.encoding(count) + leb128.encoding(first)
     :added(position) => {
       texture = base.textures.get(position) else return []
       leb128.encoding(0) + base.texture_bytes(texture)
+    }
+    :borrowed(position, lender) => {
+      texture = base.textures.get(position) else return []
+      leb128.encoding(1 + lender % 127)
+        + leb128.encoding(previous.textures.size)
+        + leb128.encoding(lender)
+        + borrowed.bytes_of(previous, lender, texture, base.blocks_of(texture))
     }
   }
 }
@@ -297,15 +360,23 @@ spec fn Entry.stands_for(self, previous: Build, base: Build, at: Int) -> Bool {
       and at + count <= base.textures.size
       and every i in 0..count { is_same_texture(previous, first + i, base, at + i) }
     :added(position) => position == at and at < base.textures.size
+    :borrowed(position, lender) => position == at and is_lent_to(previous, lender, base, at)
   }
 }
 
-spec fn keeps_old_blocks(previous: Build, base: Build) -> Bool {
+spec fn keeps_old_blocks(previous: Build, base: Build, lenders: Lenders) -> Bool {
   every position, texture in base.textures {
     if previous.find(texture.name, texture.dimensions) is some(source) {
       is_same_texture(previous, source, base, position)
+    } else if lenders.get(position) is some(lender) {
+      is_lent_to(previous, lender, base, position)
     }
   }
+}
+
+spec fn is_lent_to(previous: Build, lender: Size, base: Build, position: Int) -> Bool {
+  texture = base.textures.get(position) else return false
+  borrowed.has_lent_blocks(previous, lender, texture.dimensions, base.blocks_of(texture))
 }
 
 spec fn is_same_texture(previous: Build, source: Int, base: Build, position: Int) -> Bool {

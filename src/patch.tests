@@ -1,7 +1,8 @@
-import ./samples { Sketch, build_of }
+import ./samples { Few, Sketch, build_of }
 
 const plain = Sketch { is_wide: false, halves: [(0, 0); 4] }
 const edited = Sketch { is_wide: false, halves: [(1, 0), (2, 2), (0, 0), (0, 0)] }
+const wide = Sketch { is_wide: true, halves: [(0, 0), (1, 2), (0, 2), (2, 1)] }
 
 test "a patch gives exactly the new build's bytes" (before: [Sketch?; 5], after: [Sketch?; 5]) {
   (previous, next) = (build_of(before), build_of(after))
@@ -19,6 +20,15 @@ test "a patch is its overhead and the price of its edits" {
   expect between(previous, next).size == overhead(previous, next) + 10 + 18
 }
 
+fn edits_price(base: Build, next: Build) -> Int {
+  prices = List.filled_by(next.blocks.size, i => {
+    (was, now) = (base.blocks[i], next.blocks[i])
+    [0, 10, 18][Int(was.colors != now.colors) + Int(was.indexes != now.indexes)]
+  })
+
+  prices.sum()
+}
+
 // From 128 up, a count or a position in the layout takes a second byte.
 test "the overhead is exact for hundreds of textures" (
   before: [Sketch?; 3],
@@ -29,12 +39,7 @@ test "the overhead is exact for hundreds of textures" (
   kept = List.filled_by(common.size, i => if is_striped and i % 2 == 1 { none } else { common[i] })
   (previous, next) = (build_of(common + before), build_of(kept + after))
   base = unedited(previous, next)
-  prices = List.filled_by(next.blocks.size, i => {
-    (was, now) = (base.blocks[i], next.blocks[i])
-    [0, 10, 18][Int(was.colors != now.colors) + Int(was.indexes != now.indexes)]
-  })
-
-  expect between(previous, next).size == overhead(previous, base) + prices.sum()
+  expect between(previous, next).size == overhead(previous, base) + edits_price(base, next)
 }
 
 test "textures that haven't changed cost nothing each" {
@@ -51,7 +56,12 @@ test "a patch applies to its own old build, and does nothing to its new one" {
 
 test "a patch that's cut short, extended or has any bit flipped is refused" {
   previous = build_of([plain, plain, none])
-  file = between(previous, build_of([none, edited, plain]))
+  file = if each(false, true) {
+    between(previous, build_of([none, edited, wide]), Map.of_pairs([(1, 0)]))
+  } else {
+    between(previous, build_of([none, edited, plain]))
+  }
+
   expect apply(previous, file + [0]) fails :damaged
   for offset in 0..file.size {
     expect apply(previous, file[..offset]) fails :damaged
@@ -69,4 +79,57 @@ test "a patch that's cut short, extended or has any bit flipped is refused" {
 
 test "a texture can't be reused twice" {
   expect read_body(build_of([plain]), [2, 1, 0, 1, 0, 0, 0]) fails Damaged {}
+}
+
+test "a texture that borrows, worked by hand" {
+  (previous, next) = (build_of([none, plain, plain]), build_of([wide]))
+  halves = [1, 2, 2, 1, 2].map(half => u64(half).le_bytes())
+  expect between(previous, next, Map.of_pairs([(0, 1)]))[header_size..] == concat([
+    [1, 2, 2, 1, 10],
+    "texture000",
+    [7, 0, 0, 0, 5, 0, 0, 0],
+    concat([halves[0], halves[1], halves[2], halves[3]]),  // The lender has no second column.
+    concat([[4 * 2 + 2, 0], halves[4], [0, 0]]),
+  ])
+}
+
+// From 128 old textures up, naming a lender takes more than two bytes.
+test "whatever borrows from whatever, a patch gives the new build, and its size is as priced" (
+  before: [Sketch; 3],
+  after: [(Sketch?, Few?); 5],
+) {
+  padding = List.filled(each(0, 124, 125, 127), some(plain))
+  previous = build_of([none, none] + padding + before.map(sketch => some(sketch)))
+  next = build_of(after.map(((sketch, _)) => sketch))
+  var lenders = Map<Size, Size>(), saved = 0
+  for position, texture in next.textures {
+    if previous.find(texture.name, texture.dimensions) is none and after[position].1 is some(few) {
+      lender = padding.size + few
+      lenders[position] = lender
+      saved += saving(previous, lender, texture.dimensions)
+    }
+  }
+
+  file = between(previous, next, lenders)
+  expect apply(previous, file).bytes() == next.bytes()
+  expect overhead(previous, next, lenders) == overhead(previous, next) - saved
+  expect file.size
+    == overhead(previous, next, lenders) + edits_price(unedited(previous, next, lenders), next)
+}
+
+test "naming a lender takes two bytes, or a few more among over 127 textures" {
+  (count, lender, naming) = each((1, 0, 2), (127, 126, 2), (128, 127, 3), (129, 128, 4))
+  previous = build_of(List.filled(count, some(plain)))
+  expect saving(previous, lender, Dimensions { width: 9, height: 1 }) == 16 - naming
+}
+
+test "a borrower is refused if it's enormous, is out of order or has no such lender" {
+  previous = build_of([plain])
+  (small, enormous) = ([u8(1), 0, 0, 0, 1, 0, 0, 0], [u8(0xff); 8])
+  expect read_body(previous, concat([[1, 1, 1, 0, 1, 'a'], small, [0, 0]])) succeeds
+  expect read_body(previous, concat([[1, 2, 1, 1, 1, 'a'], small, [0, 0]])) fails Damaged {}
+  expect read_body(previous, concat([[2, 1, 0, 1, 1, 0, 1, 'a'], small, [0, 0]])) fails Damaged {}
+  expect read_body(previous, concat([[1, 1, 1, 0, 1, 'a'], enormous, [0; 99]])) fails cursor.Error {
+    ..,
+  }
 }

@@ -11,11 +11,31 @@ pub data Dimensions { width: Length, height: Length }
 
 pub fn Dimensions.blocks_across(self) -> Int { @width.ceil_div(side) }
 
-pub fn Dimensions.block_count(self) -> Int { @blocks_across() * @height.ceil_div(side) }
+fn Dimensions.blocks_down(self) -> Int { @height.ceil_div(side) }
+
+pub fn Dimensions.block_count(self) -> Int { @blocks_across() * @blocks_down() }
 
 // Returns the x and y of a block's top left pixel.
 pub fn Dimensions.corner_of(self, position: Size) -> (Int, Int) {
   (position % @blocks_across() * side, position / @blocks_across() * side)
+}
+
+// Returns the position of the block that a picture of another size has at the same x and y.
+pub fn Dimensions.same_place_in(self, other: Dimensions, position: Size) -> Int? {
+  spec corner = @corner_of(position)
+  claim (result is not none) == (corner.0 < other.width and corner.1 < other.height)
+  claim if result is some(found) {
+    0 <= found < other.block_count() and other.corner_of(found) == corner
+  }
+
+  (column, row) = (position % @blocks_across(), position / @blocks_across())
+  if column >= other.blocks_across() or row >= other.blocks_down() { return none }
+  row * other.blocks_across() + column
+}
+
+// Returns how many blocks have one at the same x and y in a picture of another size.
+pub fn Dimensions.blocks_shared_with(self, other: Dimensions) -> Int {
+  min(@blocks_across(), other.blocks_across()) * min(@blocks_down(), other.blocks_down())
 }
 
 // Returns how many of a block's columns and rows are inside the picture.

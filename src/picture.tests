@@ -32,3 +32,12 @@ test "a picture of two colors is rendered back exactly" (width: Small, height: S
   blocks = source.encode().map(fresh => fresh.block)
   expect render(dimensions, blocks) == samples
 }
+
+test "pictures of two sizes share the blocks that have the same corner" (sides: [Small; 4]) {
+  ours = Dimensions { width: sides[0], height: sides[1] }
+  theirs = Dimensions { width: sides[2], height: sides[3] }
+  corners = List.filled_by(theirs.block_count(), at => theirs.corner_of(at))
+  places = List.filled_by(ours.block_count(), at => ours.same_place_in(theirs, at))
+  for at, place in places { expect place == corners.find(ours.corner_of(at)) }
+  expect ours.blocks_shared_with(theirs) == places.count(place => place is not none)
+}
