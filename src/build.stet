@@ -40,14 +40,22 @@ pub fn Build.new() -> Build { Build { textures: [], blocks: [] } }
 
 pub fn Build.blocks_of(self, texture: Texture) -> [Block] { @blocks[texture.start..texture.end] }
 
+// Returns the position of the texture with this name, whatever its size.
+pub fn Build.find_name(self, name: Str) -> Size? {
+  claim result == @textures.find_where(texture => texture.name == name)
+
+  position = @textures.partition_point(texture => texture.name < name)
+  found = try @textures.get(position)
+  if found.name == name { position } else { none }
+}
+
 // Returns the position of the texture with this name and size.
 pub fn Build.find(self, name: Str, dimensions: Dimensions) -> Size? {
   claim result
     == @textures.find_where(texture => texture.name == name and texture.dimensions == dimensions)
 
-  position = @textures.partition_point(texture => texture.name < name)
-  found = try @textures.get(position)
-  if found.name == name and found.dimensions == dimensions { position } else { none }
+  position = try @find_name(name)
+  if @textures[position].dimensions == dimensions { position } else { none }
 }
 
 // The block that players have at one position of a texture, if they have it at this size.
