@@ -62,6 +62,13 @@ pub fn choose(offers: [Offer], budget: Int) -> List<Choice> fails OverBudget {
   choices
 }
 
+// Returns the least that would bring these blocks within their limits.
+pub fn floor_price(offers: [Offer]) -> Int {
+  claim result == least_price(offers)
+
+  offers.map(cheapest_choice).sum(choice => choice.price)
+}
+
 pub proof fn no_plan_is_cheaper(offers: [Offer], plan: [Choice]) {
   require meets_limits(offers, plan)
 

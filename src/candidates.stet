@@ -31,7 +31,7 @@ pub fn for_old_block(artwork: Tile, previous: Block, standard: Standard) -> Cand
   claim result.half.colors == previous.colors or result.half.indexes == previous.indexes
   claim standard.allows_busy or result.offer.limit == standard.floor.limit(artwork.pixel_count())
   claim is_held_to(standard, result.offer, artwork, best_error(artwork, previous))
-  claim standard.is_true_offer(artwork, previous, previous, result)
+  claim standard.is_true_offer(artwork, previous, previous, result, is_whole: false)
 
   pixels = artwork.pixel_count()
   kept = fit.measure(artwork, previous)
@@ -55,11 +55,36 @@ pub fn for_old_block(artwork: Tile, previous: Block, standard: Standard) -> Cand
 pub fn for_new_block(artwork: Tile, standard: Standard) -> Candidates {
   claim result.offer.keep == artwork.error_of(result.whole)
   claim is_held_to(standard, result.offer, artwork, fit.afresh(artwork).error)
-  claim standard.is_true_offer(artwork, none, result.whole, result)
+  claim standard.is_true_offer(artwork, none, result.whole, result, is_whole: false)
 
   found = settled(fit.afresh(artwork), standard.floor.limit(artwork.pixel_count()))
   Candidates { ..found, offer: standard.allow_for_busy(found.offer) }
 }
+
+// One block of a texture that borrows. `kept` ships if nothing is bought, and `best` if the texture
+// is sent whole after all, since any block then costs the same.
+pub data Borrowed { kept: Block, found: Candidates, best: Fit }
+
+// `lent` is none for a block that's beyond the lender.
+pub fn for_borrower(artwork: Tile, lent: Block?, standard: Standard) -> Borrowed {
+  claim standard.is_true_offer(artwork, lent, result.kept, result.found, is_whole: false)
+  claim standard.is_true_offer(artwork, lent, result.best.block, result.if_whole(), is_whole: true)
+  claim standard.is_best(artwork, lent, result.best)
+
+  kept = lent else {
+    fresh = for_new_block(artwork, standard)
+    best = Fit { block: fresh.whole, error: fresh.offer.whole }
+    return Borrowed { kept: fresh.whole, found: fresh, best }
+  }
+
+  // `found` has no fresh encoding if the lent block is good enough.
+  found = for_old_block(artwork, kept, standard)
+  unchanged = Fit { block: kept, error: found.offer.keep }
+  half = Fit { block: found.half, error: found.offer.half }
+  Borrowed { kept, found, best: better(fit.afresh(artwork), better(unchanged, half)) }
+}
+
+pub fn Borrowed.if_whole(self) -> Candidates { settled(@best, @found.offer.limit) }
 
 // Offers nothing that's worth paying for.
 fn settled(only: Fit, limit: SquaredError) -> Candidates {
@@ -93,13 +118,15 @@ spec fn is_held_to(standard: Standard, offer: Offer, artwork: Tile, best: Int) -
 }
 
 // Whether the offer has the errors of these very blocks, and the right limit. `kept` is what ships
-// if nothing is bought, and `previous` is none for a block of a new texture.
+// if nothing is bought, and `previous` is none if players have no block for this place. `is_whole`
+// is for a texture that has a lender, and is sent whole.
 pub spec fn Standard.is_true_offer(
   self,
   artwork: Tile,
   previous: Block?,
   kept: Block,
   found: Candidates,
+  is_whole: Bool,
 ) -> Bool {
   opaque
 
@@ -107,7 +134,11 @@ pub spec fn Standard.is_true_offer(
   offer.keep == artwork.error_of(kept)
     and offer.half == artwork.error_of(found.half)
     and offer.whole == artwork.error_of(found.whole)
-    and (previous is none or previous == kept)
+    and (if is_whole {
+      offer.keep <= fit.afresh(artwork).error
+    } else {
+      previous is none or previous == kept
+    })
     and (offer.least_error() > @floor.limit(artwork.pixel_count())) == @is_busy(artwork, previous)
     and is_held_to(self, offer, artwork, least_error(artwork, previous))
     and (offer.keep <= offer.limit or hides_no_half(offer, artwork, previous))
@@ -128,14 +159,35 @@ pub spec fn Standard.is_busy(self, artwork: Tile, previous: Block?) -> Bool {
   least_error(artwork, previous) > @floor.limit(artwork.pixel_count())
 }
 
-// Whether a release may have this block, by rules 3, 5 and 7 of NOTES.md.
-pub spec fn Standard.allows(self, artwork: Tile, previous: Block?, shipped: Block) -> Bool {
+// Whether a release may have this block, by rules 3, 5, 7 and 13 of NOTES.md.
+pub spec fn Standard.allows(
+  self,
+  artwork: Tile,
+  previous: Block?,
+  shipped: Block,
+  is_whole: Bool,
+) -> Bool {
   opaque
 
   error = artwork.error_of(shipped)
-  if previous is some(had) and shipped != had and error >= artwork.error_of(had) { return false }
+  if is_whole {
+    if error > fit.afresh(artwork).error { return false }
+  } else if previous is some(had) and shipped != had and error >= artwork.error_of(had) {
+    return false
+  }
+
   if not @is_busy(artwork, previous) { return error <= @floor.limit(artwork.pixel_count()) }
   @allows_busy and 4 * error <= 5 * fit.afresh(artwork).error
+}
+
+// Whether this has its true error, is no worse than a fresh encoding, and reaches the floor if any
+// candidate does.
+pub spec fn Standard.is_best(self, artwork: Tile, previous: Block?, best: Fit) -> Bool {
+  opaque
+
+  best.error == artwork.error_of(best.block)
+    and best.error <= fit.afresh(artwork).error
+    and (best.error > @floor.limit(artwork.pixel_count())) == @is_busy(artwork, previous)
 }
 
 // A choice that's good by the numbers in an offer gives a block that's good by its pixels.
@@ -146,11 +198,12 @@ pub proof fn good_choice_is_allowed(
   kept: Block,
   found: Candidates,
   choice: Choice,
+  is_whole: Bool,
 ) {
-  require standard.is_true_offer(artwork, previous, kept, found)
+  require standard.is_true_offer(artwork, previous, kept, found, is_whole)
   require found.offer.is_good(choice)
 
-  claim standard.allows(artwork, previous, found.chosen(kept, choice))
+  claim standard.allows(artwork, previous, found.chosen(kept, choice), is_whole)
 }
 
 pub spec fn Candidates.chosen(self, kept: Block, choice: Choice) -> Block {

@@ -38,6 +38,10 @@ data UpdateOptions {
   // with at most a quarter more squared error than their fresh encoding;
   // every other block still has to reach the floor
   allow_busy: Bool,
+
+  // reuse the old build's blocks for textures that were moved, copied or resized;
+  // players need this version of apply, or a later one
+  borrow: Bool,
 }
 
 data DecodeOptions {
@@ -141,6 +145,7 @@ fn make_update(art: cli.File, options: UpdateOptions) {
     limit == options.budget.bytes
       and asked.standard.floor == Level(options.floor)
       and asked.standard.allows_busy == options.allow_busy
+      and (asked.finder is not none) == options.borrow
   }
 
   check_apart(options.out, options.patch)
@@ -149,7 +154,8 @@ fn make_update(art: cli.File, options: UpdateOptions) {
   }
 
   (previous, max_bytes) = (load_build(options.previous), options.budget.bytes)
-  var survey = Survey(previous, Standard(options.floor, options.good_enough, options.allow_busy))
+  standard = Standard(options.floor, options.good_enough, options.allow_busy)
+  var survey = Survey(previous, standard, options.borrow)
   artwork.each_picture(art.path(), (name, source) => survey.add(name, source))
   release = survey.release(max_bytes) catch e {
     fail match e {

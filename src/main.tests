@@ -397,6 +397,117 @@ test "two commands on one build act as if one ran after the other" (is_in_place:
   })
 }
 
+// ## Borrowing
+
+// Each letter is a block of one gray, and each string a row of blocks.
+fn grays(rows: [Str]) -> Text {
+  pixels = rows.map(row => row.char_list().map(gray => "{gray}".repeat(12)).join("").repeat(4))
+  "P6 {4 * rows[0].size} {4 * rows.size} 255\n{pixels.join("")}"
+}
+
+// Runs a scene in which v1 has four textures, and the folder art has those that are named.
+fn with_lenders(unchanged: [Str], scene: fn()) {
+  textures = [
+    ("a", grays(["AA"])),
+    ("b", grays(["zz"])),
+    ("c", grays(["zz"])),
+    ("t", grays(["0", "p"])),
+  ]
+  scenarios.run(main, autostart: false, () => {
+    for (name, contents) in textures {
+      write_file("old/{name}.ppm", contents)
+      if unchanged.has(name) { write_file("art/{name}.ppm", contents) }
+    }
+
+    expect run_command("encode old -o v1")
+      == CommandResult { stdout: "a: exact\nb: exact\nc: exact\nt: exact\n" }
+    scene()
+  })
+}
+
+// Expects an update to print these lines, and its patch to give its build.
+fn expect_update(options: Str, lines: [Str]) {
+  expect run_update(options) == CommandResult { stdout: "{lines.join("\n")}\n" }
+  expect run_command("apply v1 v2.patch -o mine") == CommandResult {}
+  expect contents_of("mine") == contents_of("v2")
+}
+
+test "a texture that was moved borrows, but only with --borrow" with scenarios {
+  with_lenders(["a", "t"], () => {
+    write_file("art/env/x.ppm", grays(["zz"]))
+    expect_update("--budget 92 --floor 40 --borrow", [
+      "a: 2 kept, 0 half, 0 fresh; exact",
+      "env/x: from b; 2 kept, 0 half, 0 fresh; exact",
+      "t: 2 kept, 0 half, 0 fresh; exact",
+      "b: removed",
+      "c: removed",
+      "patch: 92 of 92 bytes",
+    ])
+
+    message = "the quality floor doesn't fit the budget: it needs 92 bytes, and the budget is 91"
+    expect run_update("--budget 91 --floor 40 --borrow") == refusal(message, exit_code: 3)
+    expect_update("--budget 1000 --floor 40", [
+      "a: 2 kept, 0 half, 0 fresh; exact",
+      "env/x: new; exact",
+      "t: 2 kept, 0 half, 0 fresh; exact",
+      "b: removed",
+      "c: removed",
+      "patch: 122 of 1000 bytes",
+    ])
+  })
+}
+
+test "a copy borrows from its source as it was, even if that changes too" with scenarios {
+  with_lenders(["b", "c", "t"], () => {
+    write_file("art/a.ppm", grays(["mm"]))
+    write_file("art/a2.ppm", grays(["AA"]))
+    write_file("art/d.ppm", grays(["zk"]))
+    expect_update("--budget 1000 --floor 40 --borrow", [
+      "a: 0 kept, 2 half, 0 fresh; exact",
+      "a2: from a; 2 kept, 0 half, 0 fresh; exact",
+      "b: 2 kept, 0 half, 0 fresh; exact",
+      "c: 2 kept, 0 half, 0 fresh; exact",
+      "d: from b; 1 kept, 1 half, 0 fresh; exact",
+      "t: 2 kept, 0 half, 0 fresh; exact",
+      "patch: 134 of 1000 bytes",
+    ])
+  })
+}
+
+test "a texture that was resized borrows the blocks at the same x and y" with scenarios {
+  with_lenders(["b"], () => {
+    write_file("art/a.ppm", "P6 5 3 255\n{"A".repeat(45)}")
+    write_file("art/c.ppm", grays(["z"]))
+    write_file("art/t.ppm", grays(["0K", "pW"]))
+    expect_update("--budget 144 --floor 40 --borrow", [
+      "a: from a; 2 kept, 0 half, 0 fresh; exact",
+      "b: 2 kept, 0 half, 0 fresh; exact",
+      "c: from c; 1 kept, 0 half, 0 fresh; exact",
+      "t: from t; 2 kept, 0 half, 2 fresh; exact",
+      "patch: 144 of 144 bytes",
+    ])
+  })
+}
+
+const checkered = "P6 8 4 255\n000ppp000pppppp000ppp000ppp000ppp000000ppp000ppp"
+  + "000000pppppppppppp000000pppppp000000000000pppppp"
+
+test "a texture is new if it's unlike its source, or has none" with scenarios {
+  with_lenders(["a", "b", "c", "t"], () => {
+    write_file("art/n.ppm", checkered)
+    write_file("art/s.ppm", "P6 2 2 255\nAAAAAAAAAAAA")
+    expect_update("--budget 145 --floor 40 --borrow", [
+      "a: 2 kept, 0 half, 0 fresh; exact",
+      "b: 2 kept, 0 half, 0 fresh; exact",
+      "c: 2 kept, 0 half, 0 fresh; exact",
+      "n: new; exact",
+      "s: new; exact",
+      "t: 2 kept, 0 half, 0 fresh; exact",
+      "patch: 145 of 145 bytes",
+    ])
+  })
+}
+
 // ## Decoding into a folder that has files
 
 fn one_pixel(samples: Str) -> Text {

@@ -4,27 +4,35 @@ part proofs/update
 
 import parallel
 import ./block { Block }
+import ./borrowed
 import ./budget { Choice, Offer, OverBudget }
 import ./build { Build, Texture }
 import ./candidates { Candidates, Standard }
-import ./patch
+import ./fit { Fit }
+import ./lenders { Finder }
+import ./patch { Lenders }
 import ./picture { Picture }
 import ./quality { Summary }
+import ./tile { SquaredError }
 
 pub type Survey {
   pub readonly previous: read Build,
   pub readonly standard: Standard,
+  pub readonly finder: Finder?,  // This is none unless textures may borrow.
 
   // The new build, if every old block were kept. The two lists have an item for each of its blocks.
   unedited: Build,
   offers: List<Offer> = [],
   replacements: List<Replacements> = [],
 
+  // This has an item for each texture.
+  loans: List<Loan?> = [],
+
   // What has been added, for the claims to measure against.
   pub readonly sources: ProofOnly<List<Source>> = proof_only([]),
 }
   claim @offers.size == @unedited.blocks.size and @replacements.size == @offers.size
-  claim has_textures_for(@unedited, @sources)
+  claim has_textures_for(@unedited, @sources) and @loans.size == @sources.size
 
   // Each offer was measured on the pixels that its block stands for.
   claim every i, source in @sources {
@@ -32,20 +40,37 @@ pub type Survey {
       position = @unedited.textures[i].start + at
       (artwork, had) = (source.picture.tile(at), source.old_block(@previous, at))
       found = @replacements[position].with_offer(@offers[position])
-      @standard.is_true_offer(artwork, had, @unedited.blocks[position], found)
+      is_whole = source.lender is not none and @loans[i] is none
+      @standard.is_true_offer(artwork, had, @unedited.blocks[position], found, is_whole)
+    }
+  }
+
+  // So was each block that a loan holds in reserve.
+  claim every i, source in @sources {
+    if @loans[i] is some(loan) {
+      source.lender == loan.lender
+        and loan.best.size == source.block_count()
+        and every at, best in loan.best {
+          @standard.is_best(source.picture.tile(at), source.old_block(@previous, at), best)
+        }
     }
   }
 
 data Replacements { half: Block, whole: Block }
 
-pub data Source { name: Text, picture: Picture }
+// A texture borrows while its edits cost less than `saving`. Otherwise it's sent whole, as `best`.
+data Loan { lender: Size, saving: Int, best: List<Fit> }
+
+pub data Source { name: Text, picture: Picture, lender: Size? }
 
 pub data Release { build: Build, patch: List<u8>, outcomes: List<Outcome> }
 
-// What became of one texture. The numbers count its blocks.
+// What became of one texture. The numbers count its blocks, but only `below_floor` does if it's
+// new.
 pub data Outcome {
   name: Text,
   is_new: Bool,
+  lender: Text?,
   kept: Size,
   halves: Size,
   wholes: Size,
@@ -56,20 +81,37 @@ pub data Outcome {
 // No candidate for these blocks meets the floor. `texture` is the one that has the worst of them.
 pub data OutOfReach { block_count: Size, texture: Text, best: Summary }
 
-pub fn Survey.new(previous: Build, standard: Standard) -> Survey {
+pub fn Survey.new(previous: Build, standard: Standard, borrows: Bool = false) -> Survey {
   claim result.previous == previous and result.standard == standard and result.sources.is_empty()
+  claim (result.finder is not none) == borrows
 
-  Survey { previous, standard, unedited: Build.new() }
+  finder = if borrows { some(Finder(previous)) } else { none }
+  Survey { previous, standard, finder, unedited: Build.new() }
 }
 
 // Textures have to be added in the order of their names.
 pub fn Survey.add(edit self, name: Str, source: Picture) {
-  claim @sources == old @sources + [Source { name, picture: source }]
+  claim @sources
+    == old @sources + [Source { name, picture: source, lender: @sources.last()?.lender }]
   claim @previous == old @previous and @standard == old @standard
+  claim (@finder is none) == (old @finder is none)
 
-  @sources = proof_only(@sources + [Source { name, picture: source }])
+  // Nothing is borrowed unless that was asked for, or by a texture that players have.
+  claim if @finder is none or @previous.find(name, source.dimensions) is not none {
+    @sources.last()?.lender is none
+  }
+
+  same = @previous.find(name, source.dimensions)
+  if same is none
+      and edit @finder is some(finder)
+      and finder.lender_for(name, source) is some(lender) {
+    return @add_borrower(name, source, lender)
+  }
+
+  @sources = proof_only(@sources + [Source { name, picture: source, lender: none }])
+  @loans.push(none)
   (count, standard) = (source.dimensions.block_count(), @standard)
-  if @previous.find(name, source.dimensions) is some(position) {
+  if same is some(position) {
     old_blocks = @previous.blocks_of(@previous.textures[position])
     found = parallel.filled_by(
       count,
@@ -81,6 +123,29 @@ pub fn Survey.add(edit self, name: Str, source: Picture) {
     found = parallel.filled_by(count, at => candidates.for_new_block(source.tile(at), standard))
     @unedited.add(name, source.dimensions, found.map(options => options.whole))
     record(found, edit @offers, edit @replacements)
+  }
+}
+
+fn Survey.add_borrower(edit self, name: Str, source: Picture, lender: Size) {
+  require lender < @previous.textures.size
+
+  claim @sources == old @sources + [Source { name, picture: source, lender }]
+
+  @sources = proof_only(@sources + [Source { name, picture: source, lender }])
+  (previous, dimensions, standard) = (@previous, source.dimensions, @standard)
+  blocks = parallel.filled_by(dimensions.block_count(), at => {
+    candidates.for_borrower(source.tile(at), previous.lent_block(lender, dimensions, at), standard)
+  })
+
+  saving = patch.saving(previous, lender, dimensions)
+  if budget.floor_price(blocks.map(options => options.found.offer)) < saving {
+    @unedited.add(name, dimensions, blocks.map(options => options.kept))
+    record(blocks.map(options => options.found), edit @offers, edit @replacements)
+    @loans.push(Loan { lender, saving, best: blocks.map(options => options.best) })
+  } else {
+    @unedited.add(name, dimensions, blocks.map(options => options.best.block))
+    record(blocks.map(options => options.if_whole()), edit @offers, edit @replacements)
+    @loans.push(none)
   }
 }
 
@@ -105,13 +170,13 @@ pub fn Survey.release(self, max_bytes: Int) -> Release fails OutOfReach | OverBu
 
   // The build has just the textures that were added, and each of their blocks meets the standard.
   claim if succeeds {
-    has_textures_for(result.build, @sources) and @is_met_by(result.build)
+    has_textures_for(result.build, @sources) and @is_met_by(result.build, result.outcomes)
   }
 
   // A release is refused for just two reasons, and the report owns up to every busy block.
   claim (fails OutOfReach { .. }) == (not @standard.allows_busy and @has_busy_block())
   claim if not fails OutOfReach { .. } {
-    least = patch.overhead(@previous, @unedited) + budget.least_price(@offers)
+    least = patch.overhead(@previous, @unedited, lenders_of(@loans)) + budget.least_price(@offers)
     if least <= max_bytes { succeeds } else { fails OverBudget { needed } and needed == least }
   }
 
@@ -125,26 +190,53 @@ pub fn Survey.release(self, max_bytes: Int) -> Release fails OutOfReach | OverBu
   proof only_busy_blocks_are_out_of_reach(self)
   if @out_of_reach() is some(refusal) { fail refusal }
 
-  overhead = patch.overhead(@previous, @unedited)
+  overhead = patch.overhead(@previous, @unedited, lenders_of(@loans))
   choices = budget.choose(@offers, max_bytes - overhead) catch refusal {
     fail OverBudget { needed: overhead + refusal.needed }
   }
 
-  next = @build_with(choices)
-  proof good_choices_meet_the_standard(self, choices, next)
-  file = patch.between(@previous, next)
+  // Spare budget may have made a texture dearer than it would be whole.
+  var next = @build_with(choices), lenders = lenders_of(@loans)
+  for i, texture in @unedited.textures {
+    best = @sent_whole(i, choices) else continue
+    next.edit_blocks((edit blocks) => {
+      for at, found in best { blocks[texture.start + at] = found.block }
+    })
+
+    lenders.swap_remove(i)
+  }
+
+  file = patch.between(@previous, next, lenders)
 
   // A bad patch would reach every player, so the real bytes are checked each time.
   if file.size > max_bytes { panic("the patch costs more than its choices did") }
   patched = patch.apply(@previous, file) catch _ { panic("the patch doesn't apply") }
   if patched != next { panic("the patch doesn't give the new build") }
 
-  outcomes = next.textures.map(texture => @outcome(texture, choices))
+  outcomes = List.filled_by(next.textures.size, i => @outcome(i, choices))
+  proof good_choices_meet_the_standard(self, choices, next, outcomes)
   prove every i, source in @sources { outcomes[i].below_floor == @busy_count(source) } by {
     only_busy_blocks_are_below_the_floor(self, choices, i)
   }
 
   Release { build: next, patch: file, outcomes }
+}
+
+fn lenders_of(loans: [Loan?]) -> Lenders {
+  var lenders = Map<Size, Size>()
+  for i, slot in loans {
+    if slot is some(loan) { lenders[i] = loan.lender }
+  }
+
+  lenders
+}
+
+// Returns the blocks to send if these choices cost a texture all that its loan saves.
+fn Survey.sent_whole(self, i: Size, choices: [Choice]) -> [Fit]? {
+  loan = try @loans[i]
+  texture = @unedited.textures[i]
+  price = choices[texture.start..texture.end].sum(choice => choice.price)
+  if price >= loan.saving { loan.best[..] } else { none }
 }
 
 fn Survey.out_of_reach(self) -> OutOfReach? {
@@ -180,31 +272,39 @@ fn Survey.build_with(self, choices: [Choice]) -> Build {
   next
 }
 
-fn Survey.outcome(self, texture: Texture, all_choices: [Choice]) -> Outcome {
-  require texture.end - texture.start == texture.dimensions.block_count()
-
-  claim result.name == texture.name
-  claim result.below_floor == @count_below_floor(texture, all_choices)
-
-  (choices, offers) = (all_choices[texture.start..texture.end], @offers[texture.start..texture.end])
+fn Survey.outcome(self, i: Size, all_choices: [Choice]) -> Outcome {
+  texture = @unedited.textures[i]
+  (dimensions, choices) = (texture.dimensions, all_choices[texture.start..texture.end])
+  errors = @errors_after(i, all_choices)
   var below_floor: Size = 0
-  for at, choice in choices {
-    invariant below_floor
-      == range_list(0, at).count(done => @is_below_floor(texture, all_choices, done))
+  for at, error in errors {
+    if error > @standard.floor.limit(dimensions.pixels_in(at)) { below_floor += 1 }
+  }
 
-    floor = @standard.floor.limit(texture.dimensions.pixels_in(at))
-    if offers[at].error(choice) > floor { below_floor += 1 }
+  // The layout carries the blocks that are beyond a lender, so the budget took them as kept.
+  var lender: Text? = none, beyond = 0
+  if @loans[i] is some(loan) and @sent_whole(i, all_choices) is none {
+    lent = @previous.textures[loan.lender]
+    (lender, beyond) = (lent.name, choices.size - dimensions.blocks_shared_with(lent.dimensions))
   }
 
   Outcome {
     name: texture.name,
-    is_new: @previous.find(texture.name, texture.dimensions) is none,
-    kept: choices.count(choice => choice is :keep),
+    is_new: lender is none and @previous.find(texture.name, dimensions) is none,
+    lender,
+    kept: choices.count(choice => choice is :keep) - beyond,
     halves: choices.count(choice => choice is :half),
-    wholes: choices.count(choice => choice is :whole),
+    wholes: choices.count(choice => choice is :whole) + beyond,
     below_floor,
-    quality: quality.summarize(texture.dimensions, at => offers[at].error(choices[at])),
+    quality: quality.summarize(dimensions, at => errors[at]),
   }
+}
+
+// Returns the error that each of a texture's blocks ships with.
+fn Survey.errors_after(self, i: Size, choices: [Choice]) -> List<SquaredError> {
+  if @sent_whole(i, choices) is some(best) { return best.map(found => found.error) }
+  (start, end) = (@unedited.textures[i].start, @unedited.textures[i].end)
+  List.filled_by(end - start, at => @offers[start + at].error(choices[start + at]))
 }
 
 // ## A release, as the claims describe it
@@ -216,13 +316,14 @@ spec fn has_textures_for(release: Build, sources: [Source]) -> Bool {
   }
 }
 
-spec fn Survey.is_met_by(self, release: Build) -> Bool {
+spec fn Survey.is_met_by(self, release: Build, outcomes: [Outcome]) -> Bool {
   require has_textures_for(release, @sources)
 
-  every i, source in @sources {
+  outcomes.size == @sources.size and every i, source in @sources {
     every at in 0..source.block_count() {
       shipped = release.blocks[release.textures[i].start + at]
-      @standard.allows(source.picture.tile(at), source.old_block(@previous, at), shipped)
+      is_whole = source.lender is not none and outcomes[i].is_new
+      @standard.allows(source.picture.tile(at), source.old_block(@previous, at), shipped, is_whole)
     }
   }
 }
@@ -257,6 +358,10 @@ spec fn Survey.is_below_floor(self, texture: Texture, choices: [Choice], at: Int
 spec fn Source.block_count(self) -> Int { @picture.dimensions.block_count() }
 
 spec fn Source.old_block(self, previous: Build, at: Int) -> Block? {
+  if @lender is some(lender) {
+    return borrowed.lent_at(previous, lender, @picture.dimensions, at)
+  }
+
   previous.block_at(@name, @picture.dimensions, at)
 }
 

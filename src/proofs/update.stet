@@ -1,11 +1,16 @@
 // Carries what's known of each offer over to the pixels that it was measured on.
 part of update
 
-proof fn good_choices_meet_the_standard(survey: Survey, choices: [Choice], next: Build) {
+proof fn good_choices_meet_the_standard(
+  survey: Survey,
+  choices: [Choice],
+  next: Build,
+  outcomes: [Outcome],
+) {
   require survey.gives(choices, next)
   require every position, offer in survey.offers { offer.is_good(choices[position]) }
 
-  claim survey.is_met_by(next)
+  claim survey.is_met_by(next, outcomes)
 
   prove every i, source in survey.sources {
     every at in 0..source.block_count() {
@@ -14,6 +19,7 @@ proof fn good_choices_meet_the_standard(survey: Survey, choices: [Choice], next:
         source.picture.tile(at),
         source.old_block(survey.previous, at),
         shipped,
+        source.lender is not none and outcomes[i].is_new,
       )
     }
   } by {
@@ -25,6 +31,7 @@ proof fn good_choices_meet_the_standard(survey: Survey, choices: [Choice], next:
       survey.unedited.blocks[position],
       survey.replacements[position].with_offer(survey.offers[position]),
       choices[position],
+      source.lender is not none and outcomes[i].is_new,
     )
   }
 }
