@@ -508,6 +508,68 @@ test "a texture is new if it's unlike its source, or has none" with scenarios {
   })
 }
 
+// Runs a scene in which the texture a has been moved to b since v1, and perhaps changed.
+fn with_moved(before: Str, after: Str, scene: fn()) {
+  scenarios.run(
+    main,
+    autostart: false,
+    files: [("old/a.ppm", before), ("art/b.ppm", after)],
+    () => {
+      expect_success("encode old -o v1")
+      scene()
+    },
+  )
+}
+
+// Sets 4x4 pictures side by side.
+fn joined(pictures: [Str]) -> Text {
+  var file = "P6 {4 * pictures.size} 4 255\n"
+  for y in 0..4 {
+    for one in pictures { file.add(one.last_bytes(48)[12 * y..12 * (y + 1)]) }
+  }
+
+  file
+}
+
+const striped = "P6 4 4 255\n{"000ppp".repeat(8)}"
+
+// Borrowing three blocks saves 46 bytes, which is the price of two fresh ones and a half.
+test "a texture is sent whole if borrowing would cost just as much" with scenarios {
+  with_moved(grays(["AAA"]), joined([striped, striped, grays(["k"])]), () => {
+    whole = ["b: new; exact", "a: removed", "patch: 130 of 130 bytes"]
+    expect run_update("--budget 129 --floor 40 --borrow").stderr.contains("needs 130 bytes")
+    expect_update("--budget 130 --floor 40 --borrow", whole)
+
+    // With no floor to pay for, it's the spare budget that makes it whole.
+    expect run_update("--budget 83 --floor 0 --borrow").stderr.contains("needs 84 bytes")
+    expect run_update("--budget 129 --floor 0 --borrow").stdout.starts_with("b: from a; ")
+    expect_update("--budget 130 --floor 0 --borrow", whole)
+  })
+}
+
+test "a texture that's sent whole reaches a floor that only its source's half does" with scenarios {
+  flat = grays(["A"])
+  with_moved(joined([speckled, flat, flat]), joined([relit, striped, striped]), () => {
+    expect run_update("--budget 130 --floor 31.8").exit_code == 4
+    expect_update("--budget 130 --floor {each("31.8", "0")} --borrow", [
+      "b: new; 36.6 dB, worst block 31.8 dB at 0,0",
+      "a: removed",
+      "patch: 130 of 130 bytes",
+    ])
+  })
+}
+
+test "a borrowed block answers for pixels that used to lie past an edge" with scenarios {
+  with_lenders([], () => {
+    write_file("old/a.ppm", "P6 5 4 255\n{"A".repeat(60)}")
+    expect_success("encode old -o v1")
+    write_file("art/a.ppm", "P6 8 4 255\n{"AAAAAAAAAAAAAAAzzzzzzzzz".repeat(4)}")
+    expect run_update("--budget 85 --floor 40 --borrow").stderr.contains("needs 102 bytes")
+    expect run_update("--budget 102 --floor 40 --borrow").stdout
+      .starts_with("a: from a; 1 kept, 0 half, 1 fresh; exact\n")
+  })
+}
+
 // ## Decoding into a folder that has files
 
 fn one_pixel(samples: Str) -> Text {

@@ -3,7 +3,7 @@
 import random
 import ./block { Block }
 import ./budget { OverBudget }
-import ./build { Build }
+import ./build { Build, Texture }
 import ./candidates { Standard }
 import ./fit
 import ./patch
@@ -57,6 +57,19 @@ fn changed(before: Art?, name: Str, change: Change, edit rng: random.Rng) -> Art
   }
 }
 
+// Cuts a picture down, or extends it with another, and leaves its pixels where they were.
+fn Art.reframed(self, edit rng: random.Rng) -> Art {
+  width = (@width - 3 + rng.below(8)).clamp(1, 12)
+  height = (@height - 3 + rng.below(8)).clamp(1, 12)
+  fill = u8(rng.below(256))
+  samples = List.filled_by(width * height * @depth, i => {
+    (x, y) = (i / @depth % width, i / @depth / width)
+    if x < @width and y < @height { @samples[(y * @width + x) * @depth + i % @depth] } else { fill }
+  })
+
+  Art { ..self, width, height, samples }
+}
+
 // ## The model
 
 fn Art.tile(self, at: Int) -> Tile {
@@ -94,8 +107,16 @@ fn way_of(wanted: Tile, previous: Block, shipped: Block) -> Way {
   Way { price: [0, 10, 18][halves], error, decibels }
 }
 
-// One block of a release. A new texture's fresh blocks stand in for its old ones.
-data Place { wanted: Tile, previous: Block, kept: Way, fresh: Way, ways: List<Way>, floor: F64 }
+// One block of a release. Where players have no block, the fresh one stands in for it.
+data Place {
+  wanted: Tile,
+  previous: Block,
+  is_old: Bool,
+  kept: Way,
+  fresh: Way,
+  ways: List<Way>,
+  floor: F64,
+}
 
 fn Place.is_busy(self) -> Bool { @ways.all(way => way.decibels < @floor) }
 
@@ -111,13 +132,34 @@ fn old_position(installed: Build, art: Art) -> Int? {
   installed.textures.find_where(was => was.name == art.name and was.dimensions == art.dimensions())
 }
 
-fn places_of(installed: Build, art: Art, floor: F64) -> List<Place> {
+fn source_of(installed: Build, art: Art) -> Texture? {
+  if old_position(installed, art) is not none { return none }
+  if installed.textures.first_where(was => was.name == art.name) is some(was) { return was }
+
+  ranked = installed.textures.filter(was => was.dimensions == art.dimensions()).sorted_by(was => {
+    blocks = installed.blocks_of(was)
+    errors = List.filled_by(blocks.size, at => way_of(art.tile(at), blocks[at], blocks[at]).error)
+    (errors.sum(), was.name)
+  })
+
+  ranked.first()
+}
+
+// The block that an old texture has at the same x and y as one of the artwork's.
+fn block_under(installed: Build, was: Texture, art: Art, at: Int) -> Block? {
+  (x, y) = (at % art.blocks_across() * 4, at / art.blocks_across() * 4)
+  if x >= was.dimensions.width or y >= was.dimensions.height { return none }
+  installed.blocks_of(was)[y / 4 * ((was.dimensions.width + 3) / 4) + x / 4]
+}
+
+fn places_of(installed: Build, art: Art, floor: F64, source: Texture? = none) -> List<Place> {
+  base = old_position(installed, art).map(position => installed.textures[position]) else source
   List.filled_by(art.block_count(), at => {
     wanted = art.tile(at)
     var tried: List<Block> = [fit.afresh(wanted).block]
     var previous = tried[0]
-    if old_position(installed, art) is some(position) {
-      previous = installed.blocks[installed.textures[position].start + at]
+    if base is some(was) and block_under(installed, was, art, at) is some(had) {
+      previous = had
       tried.push(previous)
       tried.push(fit.new_colors(wanted, previous.indexes).block)
       tried.push(fit.new_indexes(wanted, previous.colors).block)
@@ -127,6 +169,7 @@ fn places_of(installed: Build, art: Art, floor: F64) -> List<Place> {
     Place {
       wanted,
       previous,
+      is_old: tried.size > 1,
       kept: way_of(wanted, previous, previous),
       fresh: ways[0],
       ways,
@@ -135,7 +178,17 @@ fn places_of(installed: Build, art: Art, floor: F64) -> List<Place> {
   })
 }
 
-// The size of a patch with no edits. Every varint here is one byte, and there's at most one page.
+// What borrowing saves before any edit, with so few old textures.
+fn saving_of(places: [Place]) -> Int { 16 * places.count(place => place.is_old) - 2 }
+
+// What the floor adds to the overhead. That's the cheaper of two prices if there's a source.
+fn floor_price_of(places: [Place], source: Texture?) -> Int {
+  edits = places.sum(place => place.least_price())
+  if source is none { edits } else { min(edits - saving_of(places), 0) }
+}
+
+// The size of a patch with no edits, if nothing is borrowed. Every varint here is one byte, and
+// there's at most one page.
 fn overhead_of(installed: Build, folder: [Art]) -> Int {
   var size = 4 + 2 * 32 + 1 + (if folder.is_empty() { 0 } else { 2 }), follower: Int? = none
   for art in folder {
@@ -154,10 +207,16 @@ fn overhead_of(installed: Build, folder: [Art]) -> Int {
 
 // ## Comparing them
 
-data Terms { floor: F64, good_enough: F64, spare: Int }
+data Terms { floor: F64, good_enough: F64, spare: Int, borrows: Bool = false }
 
-fn release_of(installed: Build, folder: [Art], standard: Standard, max_bytes: Int) -> Release {
-  var survey = Survey(installed, standard)
+fn release_of(
+  installed: Build,
+  folder: [Art],
+  standard: Standard,
+  borrows: Bool,
+  max_bytes: Int,
+) -> Release {
+  var survey = Survey(installed, standard, borrows)
   for art in folder {
     source = Picture { dimensions: art.dimensions(), depth: art.depth, samples: art.samples }
     survey.add(art.name, source)
@@ -166,35 +225,74 @@ fn release_of(installed: Build, folder: [Art], standard: Standard, max_bytes: In
   survey.release(max_bytes)
 }
 
-// Checks a texture's blocks and its line of the report, and returns the price of its edits.
-fn check_texture(places: [Place], blocks: [Block], outcome: Outcome, terms: Terms) -> Int {
+// Checks a texture's blocks and its line of the report, and returns what it adds to the overhead.
+fn check_texture(
+  places: [Place],
+  source: Texture?,
+  blocks: [Block],
+  outcome: Outcome,
+  terms: Terms,
+) -> Int {
   expect blocks.size == places.size
+  is_whole = source is not none and outcome.is_new
   shipped = List.filled_by(places.size, at => {
     (place, way) = (places[at], way_of(places[at].wanted, places[at].previous, blocks[at]))
     expect place.allows(way)
-    expect way.price == 0 or way.error < place.kept.error
-    if place.kept.decibels >= max(terms.floor, terms.good_enough) { expect way.price == 0 }
+    if is_whole {
+      expect way.error <= place.fresh.error
+    } else {
+      expect way.price == 0 or (place.is_old and way.error < place.kept.error)
+      if place.kept.decibels >= max(terms.floor, terms.good_enough) { expect way.price == 0 }
+    }
+
     way
   })
 
-  expect [outcome.kept, outcome.halves, outcome.wholes]
-    == [0, 10, 18].map(price => shipped.count(way => way.price == price))
   expect outcome.below_floor == places.count(place => place.is_busy())
 
   worst = shipped.sorted_by(way => way.decibels)[0].decibels
   expect worst - 1e-9 <= outcome.quality.worst_block <= worst + 1e-9
-  shipped.sum(way => way.price)
+  expect outcome.lender == if is_whole { none } else { source?.name }
+  if is_whole {
+    // Either the floor costs all that borrowing saves, or the spare bytes could have bought that.
+    dearest = places.sum(place => place.dearest_price(terms))
+    least = places.sum(place => place.least_price())
+    expect min(dearest, least + terms.spare) >= saving_of(places)
+    return 0
+  }
+
+  counts = [0, 10, 18].map(price => shipped.count(way => way.price == price))
+  beyond = if source is none { 0 } else { places.count(place => not place.is_old) }
+  expect [outcome.kept + beyond, outcome.halves, outcome.wholes - beyond] == counts
+
+  edits = shipped.sum(way => way.price)
+  if terms.spare == plenty {
+    expect edits == places.sum(place => place.dearest_price(terms))
+  }
+
+  if source is none { return edits }
+  expect edits < saving_of(places)
+  edits - saving_of(places)
+}
+
+// What a block costs if the budget is no object.
+fn Place.dearest_price(self, terms: Terms) -> Int {
+  if @kept.decibels >= max(terms.floor, terms.good_enough) { return 0 }
+  @ways.sorted_by(way => (way.error, way.price))[0].price
 }
 
 // Makes one release on the smallest budget plus the spare, and returns what a player then has.
 fn check_release(installed: Build, folder: [Art], terms: Terms) -> Build {
-  places = folder.map(art => places_of(installed, art, terms.floor))
-  needed = overhead_of(installed, folder) + places.sum(row => row.sum(place => place.least_price()))
+  sources = folder.map(art => if terms.borrows { source_of(installed, art) } else { none })
+  places =
+    List.filled_by(folder.size, i => places_of(installed, folder[i], terms.floor, sources[i]))
+  prices = List.filled_by(folder.size, i => floor_price_of(places[i], sources[i]))
+  needed = overhead_of(installed, folder) + prices.sum()
   lenient = Standard(terms.floor, terms.good_enough, allows_busy: true)
-  expect release_of(installed, folder, lenient, needed - 1) fails OverBudget(refusal)
+  expect release_of(installed, folder, lenient, terms.borrows, needed - 1) fails OverBudget(refusal)
     and refusal.needed == needed
 
-  made = release_of(installed, folder, lenient, needed + terms.spare)
+  made = release_of(installed, folder, lenient, terms.borrows, needed + terms.spare)
   patched = patch.apply(installed, made.patch)
   expect patched.bytes() == made.build.bytes()
   expect patched.textures.map(texture => (texture.name, texture.dimensions))
@@ -203,8 +301,15 @@ fn check_release(installed: Build, folder: [Art], terms: Terms) -> Build {
   var size = overhead_of(installed, folder)
   for i, art in folder {
     outcome = made.outcomes[i]
-    expect (outcome.name, outcome.is_new) == (art.name, old_position(installed, art) is none)
-    size += check_texture(places[i], patched.blocks_of(patched.textures[i]), outcome, terms)
+    expect outcome.name == art.name
+    expect outcome.is_new == (old_position(installed, art) is none and outcome.lender is none)
+    size += check_texture(
+      places[i],
+      sources[i],
+      patched.blocks_of(patched.textures[i]),
+      outcome,
+      terms,
+    )
   }
 
   expect made.patch.size == size and size <= needed + terms.spare
@@ -212,15 +317,24 @@ fn check_release(installed: Build, folder: [Art], terms: Terms) -> Build {
   strict = Standard(terms.floor, terms.good_enough)
   busy_count = places.sum(row => row.count(place => place.is_busy()))
   if busy_count == 0 {
-    expect release_of(installed, folder, strict, needed + terms.spare) == made
-    expect release_of(installed, folder, strict, needed - 1) fails OverBudget(refusal)
-      and refusal.needed == needed
+    expect release_of(installed, folder, strict, terms.borrows, needed + terms.spare) == made
+    expect release_of(installed, folder, strict, terms.borrows, needed - 1) fails OverBudget(
+      refusal
+    ) and refusal.needed == needed
   } else {
-    expect release_of(installed, folder, strict, plenty) fails OutOfReach(refusal)
+    expect release_of(installed, folder, strict, terms.borrows, plenty) fails OutOfReach(refusal)
       and refusal.block_count == busy_count
   }
 
   patched
+}
+
+fn drawn_terms(edit rng: random.Rng) -> Terms {
+  Terms {
+    floor: F64(200 + rng.below(350)) / 10.0,
+    good_enough: F64(20 + rng.below(50)),
+    spare: [0, rng.below(100), plenty][rng.below(3)],
+  }
 }
 
 // The seed picks the sizes, the pixels and the terms, so that they're spread evenly.
@@ -231,13 +345,56 @@ test "a series of releases follows the model" (history: [[Change; 3]; 5], seed: 
       slots[i] = changed(slots[i], ["a", "b/c", "d"][i], change, edit rng)
     }
 
-    terms = Terms {
-      floor: F64(200 + rng.below(350)) / 10.0,
-      good_enough: F64(20 + rng.below(50)),
-      spare: [0, rng.below(100), plenty][rng.below(3)],
+    installed = check_release(installed, slots.filter_map(slot => slot), drawn_terms(edit rng))
+  }
+}
+
+// Whatever an update can do without borrowing, it can do with it on the same budget.
+fn check_no_harm(installed: Build, folder: [Art], terms: Terms, allows_busy: Bool) {
+  standard = Standard(terms.floor, terms.good_enough, allows_busy)
+  var needed = 0
+  _ = release_of(installed, folder, standard, false, 0) catch e {
+    OverBudget(refusal) = e else return
+    needed = refusal.needed
+  }
+
+  for max_bytes in [needed, needed + terms.spare] {
+    made = release_of(installed, folder, standard, true, max_bytes)
+    if folder.all(art => source_of(installed, art) is none) {
+      expect made == release_of(installed, folder, standard, false, max_bytes)
+    }
+  }
+
+  expect release_of(installed, folder, standard, true, plenty).patch.size
+    <= release_of(installed, folder, standard, false, plenty).patch.size
+}
+
+test "a series of releases that borrow follows the model" (seed: u32) {
+  var rng = random.new(seed), installed = Build.new(), slots: [Art?; 4] = [none; 4]
+  for _ in 0..5 {
+    before = slots
+    for i, name in ["a", "b/c", "d", "e"] {
+      // A picture often comes from another name, which may keep it too.
+      var art =
+        before[if rng.below(2) == 0 { i } else { rng.below(4) }].map(was => Art { ..was, name })
+      if rng.below(3) == 0 { art = art.map(was => was.reframed(edit rng)) }
+      change = [
+        Change.leave,
+        :leave,
+        :brighten,
+        :brighten,
+        :repaint,
+        :turn,
+        :remove,
+        :remove,
+      ][rng.below(8)]
+      slots[i] = changed(art, name, change, edit rng)
     }
 
-    installed = check_release(installed, slots.filter_map(slot => slot), terms)
+    (folder, terms) =
+      (slots.filter_map(slot => slot), Terms { ..drawn_terms(edit rng), borrows: true })
+    check_no_harm(installed, folder, terms, allows_busy: rng.below(2) == 0)
+    installed = check_release(installed, folder, terms)
   }
 }
 
