@@ -42,6 +42,43 @@ pub simd fn afresh(artwork: Tile) -> Fit {
   best
 }
 
+// Returns an error that no block can get below. Apart from rounding, a block's pixels are on one
+// line, so it has to miss all of the tile's spread but what's along the principal axis.
+pub simd fn error_bound(artwork: Tile) -> Int {
+  (matrix, count) = (covariance(artwork), F64(artwork.pixel_count()))
+  var power = [[0.0; channel_count]; channel_count], spread = 0.0
+  for row in 0..channel_count {
+    spread += F64(matrix[row][row])
+    for column in 0..channel_count { power[row][column] = F64(matrix[row][column]) }
+  }
+
+  if spread == 0.0 { return 0 }
+
+  // The trace of the 16th power is at least the 16th power of the largest eigenvalue.
+  for _ in 0..4 { power = squared(power) }
+  var trace = 0.0
+  for row in 0..channel_count { trace += power[row][row] }
+  missed = (spread - trace.sqrt().sqrt().sqrt().sqrt()) / count
+
+  // Rounding moves a sample by at most 7/15. The rest of the half covers the floats' own error.
+  rounding = 0.5 * (count * F64(channel_count)).sqrt()
+  if missed <= rounding * rounding { return 0 }
+  (missed.sqrt() - rounding).powi(2).to_int() else panic("it's less than the tile's spread")
+}
+
+type Matrix = [[F64; channel_count]; channel_count]
+
+inline fn squared(matrix: Matrix) -> Matrix {
+  var product = [[0.0; channel_count]; channel_count]
+  for row in 0..channel_count {
+    for k in 0..channel_count {
+      for column in 0..channel_count { product[row][column] += matrix[row][k] * matrix[k][column] }
+    }
+  }
+
+  product
+}
+
 // Solves for each channel's start and end by least squares.
 inline fn colors_for(artwork: Tile, packed: u64) -> u64 {
   indexes = block.unpack_indexes(packed)

@@ -1,3 +1,5 @@
+import random
+
 type Extent = Int where 1 <= it <= block.side
 
 fn cropped(channels: [Row; channel_count], width: Extent, height: Extent) -> Tile {
@@ -76,4 +78,38 @@ test "a new index is close to the best of all sixteen" (pixel: block.Color, colo
     other = artwork.error_of(Block { ..found.block, indexes: u64(index) })
     expect F64(found.error).sqrt() <= F64(other).sqrt() + 2.0
   }
+}
+
+// The artwork is a block's own pixels and some grain, so that the block is about as near as any.
+test "no block gets below the bound" (seed: u32, width: Extent, height: Extent) {
+  var rng = random.new(seed)
+  for grain in [0, 1, 2, 5, 20, 255] {
+    bytes = List.filled_by(16, _ => u8(rng.below(256)))
+    near = Block { colors: bytes.load_le64(0), indexes: bytes.load_le64(8) }
+    var channels = near.decode()
+    for edit row in channels {
+      for edit sample in row {
+        sample = u8((Int(sample) - grain + rng.below(2 * grain + 1)).clamp(0, 255))
+      }
+    }
+
+    for artwork in [cropped(channels, width, height), Tile { channels }] {
+      expect 0 <= error_bound(artwork) <= min(artwork.error_of(near), afresh(artwork).error)
+    }
+  }
+}
+
+test "the bound is most of the error of noise" {
+  var rng = random.new(1), bound = 0, error = 0
+  for _ in 0..100 {
+    var artwork = Tile { channels: [[0; area]; channel_count] }
+    for edit row in artwork.channels {
+      for edit sample in row { sample = u8(rng.below(256)) }
+    }
+
+    bound += error_bound(artwork)
+    error += afresh(artwork).error
+  }
+
+  expect 10 * bound > 9 * error
 }

@@ -2,10 +2,12 @@
 // source.
 //
 // Measuring thousands of textures against thousands would take minutes. So they're measured a band
-// of blocks at a time, and each drops out once it has more error than another has in all.
+// of blocks at a time, and each drops out once it has more error than another has in all. The
+// error that any block would have isn't counted, so even grainy textures drop out early.
 import parallel
 import ./block { Block }
 import ./build { Build }
+import ./fit
 import ./picture { Dimensions, Picture }
 import ./tile { Tile }
 
@@ -21,8 +23,11 @@ type Shelf { positions: List<Size>, bands: List<Band> }
 // background are alike in most bands, so each variant is stored and measured just once.
 type Band { start: Size, end: Size, variants: List<List<Block>>, variant_of: List<Size> }
 
-// A texture's place on its shelf, and its error so far.
+// A texture's place on its shelf, and its avoidable error so far.
 data Rival { place: Size, error: Int }
+
+// The artwork for one block, and an error that no block can get below.
+data Target { wanted: Tile, unavoidable: Int }
 
 pub fn Finder.new(previous: Build) -> Finder { Finder { previous } }
 
@@ -68,16 +73,20 @@ fn Band.new(previous: Build, positions: [Size], start: Size, end: Size) -> Band 
 fn Shelf.nearest(self, artwork: Picture) -> Size? {
   if @positions.size <= 1 { return @positions.first() }
 
-  tiles = parallel.filled_by(artwork.dimensions.block_count(), at => artwork.tile(at))
+  targets = parallel.filled_by(artwork.dimensions.block_count(), at => {
+    wanted = artwork.tile(at)
+    Target { wanted, unavoidable: fit.error_bound(wanted) }
+  })
+
   var rivals = List.filled_by(@positions.size, place => Rival { place, error: 0 })
   var best = Rival { place: 0, error: Int.max_value() }
   for done, band in @bands {
-    band.add_errors(tiles, edit rivals)
+    band.add_errors(targets, edit rivals)
 
     // The leader is measured to the end at once, which gives the others something to beat.
     var leader = rivals.remove(rivals.find_min_by(rival => rival.error) else break)
     rest = parallel.map(@bands[done + 1..], later => {
-      later.error_of(later.variant_of[leader.place], tiles)
+      later.error_of(later.variant_of[leader.place], targets)
     })
 
     leader.error += rest.sum()
@@ -90,7 +99,7 @@ fn Shelf.nearest(self, artwork: Picture) -> Size? {
 
 fn Rival.beats(self, other: Rival) -> Bool { (@error, @place) < (other.error, other.place) }
 
-fn Band.add_errors(self, tiles: [Tile], edit rivals: [Rival]) {
+fn Band.add_errors(self, targets: [Target], edit rivals: [Rival]) {
   var wanted = List<Size>(), is_wanted = List.filled(@variants.size, false)
   for rival in rivals {
     variant = @variant_of[rival.place]
@@ -99,15 +108,20 @@ fn Band.add_errors(self, tiles: [Tile], edit rivals: [Rival]) {
   }
 
   var errors = List.filled(@variants.size, 0)
-  for i, error in parallel.map(wanted, variant => @error_of(variant, tiles)) {
+  for i, error in parallel.map(wanted, variant => @error_of(variant, targets)) {
     errors[wanted[i]] = error
   }
 
   for edit rival in rivals { rival.error += errors[@variant_of[rival.place]] }
 }
 
-simd fn Band.error_of(self, variant: Size, tiles: [Tile]) -> Int {
+// Returns a variant's avoidable error, which is never negative.
+simd fn Band.error_of(self, variant: Size, targets: [Target]) -> Int {
   var total = 0
-  for at, kept in @variants[variant] { total += tiles[@start + at].error_of(kept) }
+  for at, kept in @variants[variant] {
+    target = targets[@start + at]
+    total += target.wanted.error_of(kept) - target.unavoidable
+  }
+
   total
 }

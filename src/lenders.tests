@@ -9,7 +9,7 @@ fn grays(shades: [u8]) -> List<u8> {
   List.filled_by(3 * 16 * shades.size, i => shades[i / 12 % shades.size])
 }
 
-fn build_with(textures: [(Str, Dimensions, List<u8>)]) -> Build {
+fn build_with(textures: [(Text, Dimensions, List<u8>)]) -> Build {
   var made = Build.new()
   for (name, dimensions, samples) in textures {
     fits = Picture { dimensions, depth: 3, samples }.encode()
@@ -78,7 +78,7 @@ const sizes: List<Dimensions> = [
 ]
 
 test "the search finds what measuring every block does" (seed: u32) {
-  var rng = random.new(seed), textures = List<(Str, Dimensions, List<u8>)>()
+  var rng = random.new(seed), textures = List<(Text, Dimensions, List<u8>)>()
   grain = [2, 8, 40, 256][rng.below(4)]
   var latest = sizes.map(size => List.filled(3 * size.width * size.height, u8(0)))
   for name in "a b c d e f g h i j k l m n o p q r".words() {
