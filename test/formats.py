@@ -80,3 +80,24 @@ for name, offsets in block_offsets(new).items():
     below = sum(psnr < FLOOR for psnr in psnrs)
     assert lines[name].split("; ")[2:] == ([f"{below} below the floor"] if below else []), report
     assert f"worst block {math.floor(min(psnrs) * 10) / 10} dB" in lines[name], report
+
+# The wall is moved, and the flame gets 16 more rows. Both patches are read here by hand.
+Path("art1/env").mkdir()
+os.rename("art1/wall.pam", "art1/env/wall.pam")
+borrow = "update art1 --old v1 -o v2 --patch patch --floor 30 --borrow --budget"
+assert texpatch(f"{borrow} 94").splitlines()[0] == (
+    "env/wall: from wall; 4096 kept, 0 half, 0 fresh; 43.5 dB, worst block 35.8 dB at 100,208"
+)
+flame, wall = (old[blocks.start : blocks.stop] for blocks in block_offsets(old).values())
+moved = b"\x08env/wall" + struct.pack("<II", SIDE, SIDE)
+assert Path("patch").read_bytes()[68:] == bytes([2, 2, 2, 1]) + moved + bytes([1, 0, 0, 0])
+assert Path("v2").read_bytes().startswith(b"TXB1\x02" + moved + wall)
+
+picture = Path("art1/flame.pam").read_bytes().replace(b"HEIGHT 256", b"HEIGHT 272")
+Path("art1/flame.pam").write_bytes(picture + bytes([7]) * (4 * SIDE * 16))
+assert "flame: from flame; 4096 kept, 0 half, 256 fresh;" in texpatch(f"{borrow} 4205")
+grown = b"\x05flame" + struct.pack("<II", SIDE, SIDE + 16)
+beyond = (bytes([7]) * 8 + bytes(8)) * 256
+layout = bytes([2, 2, 2, 1]) + moved + bytes([1, 2, 0]) + grown + beyond
+assert Path("patch").read_bytes()[68:] == layout + bytes(2)
+assert Path("v2").read_bytes() == b"TXB1\x02" + moved + wall + grown + flame + beyond

@@ -57,3 +57,11 @@ texpatch(f"update art1 --old v0 -o v2 --patch patch --budget {COUNT * 20}MB --fl
 assert os.path.getsize("patch") > COUNT * SIDE * SIDE
 texpatch("apply v0 patch -o patched")
 assert filecmp.cmp("v2", "patched", shallow=False)
+
+# Each texture is moved as well as brightened, so it has to borrow to fit the same budget.
+Path("art3").mkdir()
+os.rename("art2", "art3/moved")
+texpatch(f"update art3 --old v1 -o v2 --patch patch --budget {BUDGET} --floor 28 --borrow")
+texpatch("apply v1 patch -o patched")
+assert BUDGET - 10 < os.path.getsize("patch") <= BUDGET
+assert filecmp.cmp("v2", "patched", shallow=False)
