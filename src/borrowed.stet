@@ -32,6 +32,21 @@ pub fn read(previous: Build, lender: Size, edit next: Build, edit input: Cursor)
     fails Damaged | cursor.Error {
   require lender < previous.textures.size
 
+  claim if succeeds { next.textures.size == old next.textures.size + 1 }
+  claim every whole: Build {
+    if (old next).is_start_of(whole)
+        and whole.textures.get(old next.textures.size) is some(texture)
+        and has_lent_blocks(previous, lender, texture.dimensions, whole.blocks_of(texture))
+        and (old input.rest).starts_with(
+          bytes_of(previous, lender, texture, whole.blocks_of(texture))
+        ) {
+      succeeds
+        and next.is_start_of(whole)
+        and old input.rest
+          == bytes_of(previous, lender, texture, whole.blocks_of(texture)) + input.rest
+    }
+  }
+
   (name, dimensions) = build.read_heading(edit input)
   if not next.can_add(name) { fail Damaged {} }
   next.add(name, dimensions, read_blocks(previous, lender, dimensions, edit input))
@@ -47,9 +62,30 @@ fn read_blocks(
   require lender < previous.textures.size
 
   claim if succeeds { result.size == dimensions.block_count() }
+  claim every saved: List<Block> {
+    own = own_bytes_from(0, previous, lender, dimensions, saved)
+    if saved.size == dimensions.block_count()
+        and has_lent_blocks(previous, lender, dimensions, saved)
+        and (old input.rest).starts_with(own) {
+      succeeds and result == saved and old input.rest == own + input.rest
+    }
+  }
 
   var blocks = List<Block>()
   for position in 0..dimensions.block_count() {
+    invariant blocks.size == position
+    invariant every saved: List<Block> {
+      own = own_bytes_from(0, previous, lender, dimensions, saved)
+      if saved.size == dimensions.block_count()
+          and has_lent_blocks(previous, lender, dimensions, saved)
+          and (old input.rest).starts_with(own) {
+        blocks == saved[..position]
+          and input.rest
+            == own_bytes_from(position, previous, lender, dimensions, saved)
+              + (old input.rest)[own.size..]
+      }
+    }
+
     if previous.lent_block(lender, dimensions, position) is some(lent) {
       blocks.push(lent)
     } else {

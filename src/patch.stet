@@ -35,6 +35,10 @@ type Entry =
 pub type Lenders = Map<Size, Size>
 
 pub fn between(previous: Build, next: Build, lenders: Lenders = Map()) -> List<u8> {
+  require every _, lender in lenders { lender < previous.textures.size }
+
+  claim never panics
+
   spec laid_out = unedited(previous, next, lenders)
   claim result
     == "TXP1".bytes
@@ -92,6 +96,8 @@ pub fn apply(previous: Build, file: [u8]) -> Build fails Refusal {
 
 // Applying a patch gives exactly the build that it was made for.
 pub proof fn round_trip(previous: Build, next: Build, lenders: Lenders) {
+  require every _, lender in lenders { lender < previous.textures.size }
+
   claim apply(previous, between(previous, next, lenders)) == next
 }
 
@@ -119,6 +125,14 @@ fn digest(release: Build) -> [u8; digest_size] {
 fn layout_of(previous: Build, next: Build, lenders: Lenders) -> List<Entry> {
   claim if keeps_old_blocks(previous, next, lenders) {
     lays_out(result, previous, next, next.textures.size)
+  }
+
+  claim every entry in result {
+    if entry is :added(position) | :borrowed(position, _) { position < next.textures.size }
+  }
+
+  claim every entry in result {
+    if entry is :borrowed(position, lender) { lenders.get(position) == lender }
   }
 
   var entries = List<Entry>()
@@ -252,6 +266,16 @@ fn read_layout(previous: Build, edit input: Cursor) -> Build fails Damaged | cur
       }
     }
 
+    prove every entries: List<Entry> {
+      every base: Build {
+        if lays_out(entries, previous, base, base.textures.size)
+            and (old input.rest).starts_with(layout_bytes(entries, previous, base)) {
+          entries[i].stands_for(previous, base, found.textures.size)
+            and input.rest.starts_with(entry_bytes(entries[i], previous, base))
+        }
+      }
+    }
+
     read_entry(previous, edit found, edit input)
   }
 
@@ -322,6 +346,8 @@ spec fn layout_bytes(entries: [Entry], previous: Build, base: Build) -> List<u8>
 }
 
 spec fn entry_bytes(entry: Entry, previous: Build, base: Build) -> List<u8> {
+  opaque
+
   match entry {
     :reused(first, count) => leb128.encoding(count) + leb128.encoding(first)
     :added(position) => {

@@ -25,7 +25,8 @@ pub fn Dimensions.same_place_in(self, other: Dimensions, position: Size) -> Int?
   spec corner = @corner_of(position)
   claim (result is not none) == (corner.0 < other.width and corner.1 < other.height)
   claim if result is some(found) {
-    0 <= found < other.block_count() and other.corner_of(found) == corner
+    0 <= found < other.block_count()
+      and found == corner.1 / 4 * ((other.width + 3) / 4) + corner.0 / 4
   }
 
   (column, row) = (position % @blocks_across(), position / @blocks_across())

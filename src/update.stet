@@ -11,7 +11,7 @@ import ./candidates { Candidates, Standard }
 import ./fit { Fit }
 import ./lenders { Finder }
 import ./patch { Lenders }
-import ./picture { Picture }
+import ./picture { Dimensions, Picture }
 import ./quality { Summary }
 import ./tile { SquaredError }
 
@@ -33,6 +33,14 @@ pub type Survey {
 }
   claim @offers.size == @unedited.blocks.size and @replacements.size == @offers.size
   claim has_textures_for(@unedited, @sources) and @loans.size == @sources.size
+
+  // Only a texture that players lack has a lender.
+  claim every source in @sources {
+    if source.lender is some(lender) {
+      lender < @previous.textures.size
+        and @previous.find(source.name, source.picture.dimensions) is none
+    }
+  }
 
   // Each offer was measured on the pixels that its block stands for.
   claim every i, source in @sources {
@@ -127,7 +135,7 @@ pub fn Survey.add(edit self, name: Str, source: Picture) {
 }
 
 fn Survey.add_borrower(edit self, name: Str, source: Picture, lender: Size) {
-  require lender < @previous.textures.size
+  require lender < @previous.textures.size, @previous.find(name, source.dimensions) is none
 
   claim @sources == old @sources + [Source { name, picture: source, lender }]
 
@@ -195,17 +203,8 @@ pub fn Survey.release(self, max_bytes: Int) -> Release fails OutOfReach | OverBu
     fail OverBudget { needed: overhead + refusal.needed }
   }
 
-  // Spare budget may have made a texture dearer than it would be whole.
-  var next = @build_with(choices), lenders = lenders_of(@loans)
-  for i, texture in @unedited.textures {
-    best = @sent_whole(i, choices) else continue
-    next.edit_blocks((edit blocks) => {
-      for at, found in best { blocks[texture.start + at] = found.block }
-    })
-
-    lenders.swap_remove(i)
-  }
-
+  next = @build_with(choices)
+  lenders = lenders_of(@loans).filter((i, _) => @sent_whole(i, choices) is none)
   file = patch.between(@previous, next, lenders)
 
   // A bad patch would reach every player, so the real bytes are checked each time.
@@ -233,6 +232,8 @@ fn lenders_of(loans: [Loan?]) -> Lenders {
 
 // Returns the blocks to send if these choices cost a texture all that its loan saves.
 fn Survey.sent_whole(self, i: Size, choices: [Choice]) -> [Fit]? {
+  require i < @loans.size, choices.size == @offers.size
+
   loan = try @loans[i]
   texture = @unedited.textures[i]
   price = choices[texture.start..texture.end].sum(choice => choice.price)
@@ -256,7 +257,7 @@ fn Survey.out_of_reach(self) -> OutOfReach? {
 fn Survey.build_with(self, choices: [Choice]) -> Build {
   require choices.size == @offers.size
 
-  claim @gives(choices, result)
+  claim @gives(choices, result, @loans.size)
 
   var next = copy @unedited
   next.edit_blocks((edit blocks) => {
@@ -269,15 +270,31 @@ fn Survey.build_with(self, choices: [Choice]) -> Build {
     }
   })
 
+  // Spare budget may have made a texture as dear as it would be whole.
+  for i in 0..@loans.size {
+    invariant @gives(choices, next, i)
+
+    if @sent_whole(i, choices) is some(best) {
+      next.replace_blocks(i, best.map(found => found.block))
+    }
+  }
+
   next
 }
 
 fn Survey.outcome(self, i: Size, all_choices: [Choice]) -> Outcome {
+  require i < @loans.size, all_choices.size == @offers.size
+
+  claim @describes(i, all_choices, result)
+
   texture = @unedited.textures[i]
   (dimensions, choices) = (texture.dimensions, all_choices[texture.start..texture.end])
   errors = @errors_after(i, all_choices)
   var below_floor: Size = 0
   for at, error in errors {
+    invariant below_floor
+      == range_list(0, at).count(done => @is_below_floor(dimensions, errors, done))
+
     if error > @standard.floor.limit(dimensions.pixels_in(at)) { below_floor += 1 }
   }
 
@@ -302,6 +319,8 @@ fn Survey.outcome(self, i: Size, all_choices: [Choice]) -> Outcome {
 
 // Returns the error that each of a texture's blocks ships with.
 fn Survey.errors_after(self, i: Size, choices: [Choice]) -> List<SquaredError> {
+  require i < @loans.size, choices.size == @offers.size
+
   if @sent_whole(i, choices) is some(best) { return best.map(found => found.error) }
   (start, end) = (@unedited.textures[i].start, @unedited.textures[i].end)
   List.filled_by(end - start, at => @offers[start + at].error(choices[start + at]))
@@ -343,16 +362,31 @@ spec fn Survey.busy_count(self, source: Source) -> Int {
   range_list(0, source.block_count()).count(at => @is_busy(source, at))
 }
 
-spec fn Survey.count_below_floor(self, texture: Texture, choices: [Choice]) -> Int {
-  range_list(0, texture.dimensions.block_count()).count(at => @is_below_floor(texture, choices, at))
+// Whether this is the report on the ith texture, after these choices.
+spec fn Survey.describes(self, i: Int, choices: [Choice], outcome: Outcome) -> Bool {
+  require 0 <= i < @loans.size, choices.size == @offers.size
+
+  (source, texture) = (@sources[i], @unedited.textures[i])
+  is_borrowed = @loans[i] is not none and @sent_whole(i, choices) is none
+  outcome.name == texture.name
+    and (outcome.lender is not none) == is_borrowed
+    and (source.lender is none or outcome.is_new == not is_borrowed)
+    and outcome.below_floor == @count_below_floor(texture.dimensions, @errors_after(i, choices))
 }
 
-spec fn Survey.is_below_floor(self, texture: Texture, choices: [Choice], at: Int) -> Bool {
-  position = texture.start + at
-  0 <= at < texture.dimensions.block_count()
-    and @offers.get(position) is some(offer)
-    and choices.get(position) is some(choice)
-    and offer.error(choice) > @standard.floor.limit(texture.dimensions.pixels_in(at))
+spec fn Survey.count_below_floor(self, dimensions: Dimensions, errors: [SquaredError]) -> Int {
+  range_list(0, dimensions.block_count()).count(at => @is_below_floor(dimensions, errors, at))
+}
+
+spec fn Survey.is_below_floor(
+  self,
+  dimensions: Dimensions,
+  errors: [SquaredError],
+  at: Int,
+) -> Bool {
+  0 <= at < dimensions.block_count()
+    and errors.get(at) is some(error)
+    and error > @standard.floor.limit(dimensions.pixels_in(at))
 }
 
 spec fn Source.block_count(self) -> Int { @picture.dimensions.block_count() }
@@ -369,12 +403,21 @@ spec fn Replacements.with_offer(self, offer: Offer) -> Candidates {
   Candidates { offer, half: @half, whole: @whole }
 }
 
-// Whether the build has the block that each choice stands for.
-spec fn Survey.gives(self, choices: [Choice], next: Build) -> Bool {
+// Whether the build has the block that each choice stands for, except in those of the first `count`
+// textures that are sent whole.
+spec fn Survey.gives(self, choices: [Choice], next: Build, count: Int) -> Bool {
   next.textures == @unedited.textures
     and choices.size == @offers.size
-    and every position, choice in choices {
-      found = @replacements[position].with_offer(@offers[position])
-      next.blocks[position] == found.chosen(@unedited.blocks[position], choice)
+    and every i, texture in next.textures {
+      every at in 0..texture.end - texture.start {
+        position = texture.start + at
+        found = @replacements[position].with_offer(@offers[position])
+        next.blocks[position]
+          == if i < count and @sent_whole(i, choices) is some(best) {
+            best[at].block
+          } else {
+            found.chosen(@unedited.blocks[position], choices[position])
+          }
+      }
     }
 }

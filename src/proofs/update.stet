@@ -7,7 +7,8 @@ proof fn good_choices_meet_the_standard(
   next: Build,
   outcomes: [Outcome],
 ) {
-  require survey.gives(choices, next)
+  require survey.gives(choices, next, survey.loans.size), outcomes.size == survey.loans.size
+  require every i, outcome in outcomes { survey.describes(i, choices, outcome) }
   require every position, offer in survey.offers { offer.is_good(choices[position]) }
 
   claim survey.is_met_by(next, outcomes)
@@ -31,7 +32,7 @@ proof fn good_choices_meet_the_standard(
       survey.unedited.blocks[position],
       survey.replacements[position].with_offer(survey.offers[position]),
       choices[position],
-      source.lender is not none and outcomes[i].is_new,
+      source.lender is not none and survey.loans[i] is none,
     )
   }
 }
@@ -56,11 +57,12 @@ proof fn only_busy_blocks_are_below_the_floor(survey: Survey, choices: [Choice],
   require 0 <= i < survey.sources.size
   require budget.meets_limits(survey.offers, choices)
 
-  spec texture = survey.unedited.textures[i]
-  claim survey.count_below_floor(texture, choices) == survey.busy_count(survey.sources[i])
+  spec dimensions = survey.unedited.textures[i].dimensions
+  spec errors = survey.errors_after(i, choices)
+  claim survey.count_below_floor(dimensions, errors) == survey.busy_count(survey.sources[i])
 
   prove every at in 0..survey.sources[i].block_count() {
-    survey.is_below_floor(texture, choices, at) == survey.is_busy(survey.sources[i], at)
+    survey.is_below_floor(dimensions, errors, at) == survey.is_busy(survey.sources[i], at)
   } by {
     offer_shows_if_busy(survey, i, at)
   }
