@@ -134,6 +134,7 @@ pub spec fn Standard.is_true_offer(
   offer.keep == artwork.error_of(kept)
     and offer.half == artwork.error_of(found.half)
     and offer.whole == artwork.error_of(found.whole)
+    and (found.half.colors == kept.colors or found.half.indexes == kept.indexes)
     and (if is_whole {
       offer.keep <= fit.afresh(artwork).error
     } else {

@@ -158,6 +158,18 @@ spec fn edit_bytes(position: Int, was: Block, now: Block) -> List<u8> {
   tag_bytes(4 * position + 3) + now.colors.le_bytes() + now.indexes.le_bytes()
 }
 
+pub spec fn price_of(was: Block, now: Block) -> Int {
+  claim result == edit_bytes(0, was, now).size
+
+  if was == now {
+    0
+  } else if was.colors == now.colors or was.indexes == now.indexes {
+    10
+  } else {
+    18
+  }
+}
+
 spec fn tag_bytes(tag: Int) -> List<u8> { [u8.wrap(tag), u8.wrap(tag / 256)] }
 
 // Whether the first tag ends the page, or is for a later position.

@@ -64,6 +64,8 @@ pub fn overhead(previous: Build, next: Build, lenders: Lenders = Map()) -> Size 
 
 // Returns how much smaller the overhead is if a texture borrows than if it's sent whole.
 pub fn saving(previous: Build, lender: Size, borrower: Dimensions) -> Int {
+  claim result <= 16 * borrower.blocks_shared_with(previous.textures[lender].dimensions) - 2
+
   // Either entry starts with one byte, and only one that borrows goes on to these.
   var naming = List<u8>()
   leb128.put(edit naming, u64(previous.textures.size))

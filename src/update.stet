@@ -8,6 +8,7 @@ import ./borrowed
 import ./budget { Choice, Offer, OverBudget }
 import ./build { Build, Texture }
 import ./candidates { Candidates, Standard }
+import ./edits
 import ./fit { Fit }
 import ./lenders { Finder }
 import ./patch { Lenders }
@@ -57,6 +58,7 @@ pub type Survey {
   claim every i, source in @sources {
     if @loans[i] is some(loan) {
       source.lender == loan.lender
+        and loan.saving <= source.lent_bytes(@previous) - 2
         and loan.best.size == source.block_count()
         and every at, best in loan.best {
           @standard.is_best(source.picture.tile(at), source.old_block(@previous, at), best)
@@ -181,6 +183,17 @@ pub fn Survey.release(self, max_bytes: Int) -> Release fails OutOfReach | OverBu
     has_textures_for(result.build, @sources) and @is_met_by(result.build, result.outcomes)
   }
 
+  // A texture borrows only if its edits, and naming its lender, cost less than the blocks it's
+  // lent.
+  claim if succeeds {
+    every i, source in @sources {
+      if source.lender is not none and not result.outcomes[i].is_new {
+        blocks = result.build.blocks_of(result.build.textures[i])
+        source.price_of_edits(@previous, blocks) + 2 < source.lent_bytes(@previous)
+      }
+    }
+  }
+
   // A release is refused for just two reasons, and the report owns up to every busy block.
   claim (fails OutOfReach { .. }) == (not @standard.allows_busy and @has_busy_block())
   claim if not fails OutOfReach { .. } {
@@ -216,6 +229,15 @@ pub fn Survey.release(self, max_bytes: Int) -> Release fails OutOfReach | OverBu
   proof good_choices_meet_the_standard(self, choices, next, outcomes)
   prove every i, source in @sources { outcomes[i].below_floor == @busy_count(source) } by {
     only_busy_blocks_are_below_the_floor(self, choices, i)
+  }
+
+  prove every i, source in @sources {
+    if source.lender is not none and not outcomes[i].is_new {
+      source.price_of_edits(@previous, next.blocks_of(next.textures[i])) + 2
+        < source.lent_bytes(@previous)
+    }
+  } by {
+    borrowing_is_cheaper(self, choices, next, i)
   }
 
   Release { build: next, patch: file, outcomes }
@@ -397,6 +419,22 @@ spec fn Source.old_block(self, previous: Build, at: Int) -> Block? {
   }
 
   previous.block_at(@name, @picture.dimensions, at)
+}
+
+// What the blocks that have a lender's would take, if they were sent.
+spec fn Source.lent_bytes(self, previous: Build) -> Int {
+  lender = @lender else return 0
+  texture = previous.textures.get(lender) else return 0
+  16 * @picture.dimensions.blocks_shared_with(texture.dimensions)
+}
+
+spec fn Source.price_of_edits(self, previous: Build, blocks: [Block]) -> Int {
+  range_list(0, blocks.size).sum(at => @price_of_edit(previous, blocks, at))
+}
+
+spec fn Source.price_of_edit(self, previous: Build, blocks: [Block], at: Int) -> Int {
+  had = @old_block(previous, at) else return 0
+  edits.price_of(had, blocks.get(at) else had)
 }
 
 spec fn Replacements.with_offer(self, offer: Offer) -> Candidates {

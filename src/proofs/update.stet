@@ -37,6 +37,27 @@ proof fn good_choices_meet_the_standard(
   }
 }
 
+proof fn borrowing_is_cheaper(survey: Survey, choices: [Choice], next: Build, i: Int) {
+  require survey.gives(choices, next, survey.loans.size), 0 <= i < survey.sources.size
+
+  spec source = survey.sources[i]
+  spec texture = next.textures[i]
+  spec blocks = next.blocks_of(texture)
+  spec is_borrowed = survey.loans[i] is not none and survey.sent_whole(i, choices) is none
+  claim if is_borrowed {
+    source.price_of_edits(survey.previous, blocks) + 2 < source.lent_bytes(survey.previous)
+  }
+
+  if is_borrowed {
+    spec own = choices[texture.start..texture.end]
+    prove every at in 0..blocks.size {
+      source.price_of_edit(survey.previous, blocks, at) <= own[at].price
+    }
+
+    prove source.price_of_edits(survey.previous, blocks) <= own.sum(choice => choice.price)
+  }
+}
+
 proof fn only_busy_blocks_are_out_of_reach(survey: Survey) {
   claim survey.offers.all(offer => offer.is_reachable())
     == (survey.standard.allows_busy or not survey.has_busy_block())
