@@ -117,11 +117,7 @@ pub fn Build.replace_blocks(edit self, position: Size, blocks: [Block]) {
     textures_are_apart(self, i, position)
   }
 
-  prove every i in position + 1..@textures.size {
-    @textures[position].end <= @textures[i].start
-  } by {
-    textures_are_apart(self, position, i)
-  }
+  prove every i in position + 1..@textures.size { @textures[position].end <= @textures[i].start }
 
   (start, end) = (@textures[position].start, @textures[position].end)
   @blocks[start..end].copy_from(blocks)
