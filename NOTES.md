@@ -2,6 +2,7 @@
 
 ## Open questions
 - Should `apply` have a limit on the size of the build that it makes? A source may serve any number of textures, so a small patch can now stand for a build that doesn't fit in memory. Someone could forge one, with or without the right SHA-256. The ticket gives no limit, so there's none.
+- May the search for a source be approximate when thousands of textures are nearly alike? The ticket asks for the least error, and for seconds. Where those clash, as README.md's limits describe, the search stays exact and takes minutes.
 
 ## Rules that must always hold
 1. Applying the patch to the old build gives exactly the new build's bytes, whether or not it borrows.
