@@ -48,6 +48,12 @@ test "the least total error wins, and a tie goes to the first name" {
   expect lender_of(previous, "d", wide, grays([50, 49])) == 2
 }
 
+test "a tie goes to the first name, even if another leads at first" {
+  (first, second) = each(([u8(53), 50], [u8(50), 53]), ([u8(50), 53], [u8(53), 50]))
+  previous = build_with([("a", wide, grays(first)), ("b", wide, grays(second))])
+  expect lender_of(previous, "c", wide, grays([50, 50])) == 0
+}
+
 // Measures every block of every texture.
 fn plain_nearest(previous: Build, artwork: Picture) -> Size? {
   var nearest: Size? = none, least = Int.max_value()

@@ -559,6 +559,17 @@ test "a texture that's sent whole reaches a floor that only its source's half do
   })
 }
 
+// The last block is one level off, which is good enough to keep, but the others cost all it saves.
+test "a texture that's sent whole has no block that's worse than a fresh one" with scenarios {
+  with_moved(grays(["AAAAAAAA"]), joined(List.filled(7, striped) + [grays(["B"])]), () => {
+    expect_update("--budget 210 --floor {each("40", "0")} --borrow", [
+      "b: new; exact",
+      "a: removed",
+      "patch: 210 of 210 bytes",
+    ])
+  })
+}
+
 test "a borrowed block answers for pixels that used to lie past an edge" with scenarios {
   with_lenders([], () => {
     write_file("old/a.ppm", "P6 5 4 255\n{"A".repeat(60)}")
