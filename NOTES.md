@@ -1,12 +1,11 @@
 # Notes
 
 ## Open questions
-- Should `apply` have a limit on the size of the build that it makes? A source may serve any number of textures, so a small patch can now stand for a build that doesn't fit in memory. Someone could forge one, with or without the right SHA-256. The ticket gives no limit, so there's none.
-- May the search for a source be approximate when thousands of textures are nearly alike? The ticket asks for the least error, and for seconds. Where those clash, as README.md's limits describe, the search stays exact and takes minutes.
+None.
 
 ## Rules that must always hold
-1. Applying the patch to the old build gives exactly the new build's bytes, whether or not it borrows.
-2. The patch file is never larger than the budget.
+1. Applying the patch to the old build gives exactly the new build's bytes, whether or not it borrows or is padded.
+2. The patch file, with its padding, is never larger than the budget.
 3. No block ships below the quality floor if keeping it, replacing half or encoding afresh would reach it, even if its artwork hasn't changed. Any other block is busy, and ships only with `--allow-busy`. Error is measured against the current artwork, however many releases a block has been kept for, and even if it's borrowed.
 4. If the floor can't fit the budget, the command says so and writes nothing. It never says so when some choice among the candidates would fit.
 5. The floor is paid for first, and the rest of the budget goes where error falls most, across all textures. Nobody downloads a block that's no better than the one they have, except in a texture that's sent whole.
@@ -19,6 +18,8 @@
 12. No texture takes more of the patch by borrowing than it would if sent whole. So an update that succeeds without `--borrow` succeeds with it, on the same budget.
 13. If a texture has a source and is sent whole, each of its blocks is no worse than its fresh encoding.
 14. When no texture has a source, `--borrow` changes nothing: not the build, the patch, the report or a refusal.
+15. A patch made with `--pad SIZE` ends with as few zero bytes as bring its size to a multiple of SIZE.
+16. `--pad 1` changes nothing: not the build, the patch, the report or a refusal.
 
 ## Other rules
 - Error counts red, green, blue and alpha equally, even where a pixel is transparent, since games keep other data in alpha. A picture without alpha is opaque, and still counts as four channels. Pixels past a picture's edge don't count.
@@ -29,10 +30,12 @@
 - With `--borrow`, any other gets at most one source, as it is in the old build: the texture with its name, or else the one of its size with the least total error against the new artwork, with ties going to the first name. A source may serve several textures, and may itself be changed or removed.
 - A borrowing texture costs what it would if new, less 16 bytes for each block that has a source block, plus 10 or 18 for each of those that's replaced, plus 2 to name the source. Naming it takes 3 or 4 bytes if the old build has 128 to 16,383 textures, and up to 2 more for each 128 times as many.
 - If that comes to as much as sending it whole, it's sent whole and reported as new. Each block is then the best of its candidates, and the fresh one on a tie. Spare budget is shared out at 10 and 18 bytes a block, and what's freed when it makes a texture whole isn't spent again.
+- With `--pad`, an update makes the same choices as it would without, on the budget rounded down to a multiple of SIZE. The report and a refusal still give the budget as it was asked for, and the budget that a refusal says it needs includes the padding.
 - Even a patch that changes nothing takes about 71 bytes, and 2 more for each 16,384 blocks.
 - The same inputs give the same bytes. Between upgrades of equal value, the earlier block wins.
 - Reports round decibels down, and give a block's place as the x and y of its top left pixel.
-- Nothing may be written over an input or over the other output, except that `apply` may replace the old build. An output that's a link counts as the place that it leads to, even if nothing is there yet. Applying a patch to the build that it makes succeeds and changes nothing.
+- Nothing may be written over an input or over the other output, except that `apply` may replace the old build. An output that's a link counts as the place that it leads to, even if nothing is there yet.
+- Applying a patch to the build that it makes succeeds and changes nothing. Unless that's its old build too, only the patch's header is read, so damage after that isn't noticed, even in the padding.
 - `decode` follows no link in its output folder. A link, a folder or a pipe in a picture's place makes it exit 1, and so does a file in a folder's place. Without `--replace` it finds those before it writes any picture, and names whichever obstacle comes first.
 - If a file appears in a picture's place while `decode` runs, or another `decode` is saving that picture, it may exit 1 with some pictures written.
 - `decode` compares textures' names exactly. On a disk that ignores case, two that differ only in case share a picture's place, so it may stop at the second, or with `--replace` write it over the first.
