@@ -114,6 +114,21 @@ test "a patch gives the new build, or else nothing" with scenarios {
   })
 }
 
+test "a patch may be padded by hand, but only with zeros" with scenarios {
+  with_artwork(() => {
+    write_two_releases()
+    padded = contents_of("v2.patch") + List.filled(1000, u8(0))
+    write_file("spoiled", padded + [' '])
+    expect run_command("apply v1 spoiled -o mine")
+      == refusal("spoiled is damaged, or isn't a patch")
+    expect read_file_bytes("mine") is none
+
+    write_file("padded", padded)
+    expect_success("apply v1 padded -o mine")
+    expect contents_of("mine") == contents_of("v2")
+  })
+}
+
 test "whatever fails, a build that's patched in place is the old one or the new" with scenarios {
   with_artwork(() => {
     write_two_releases()

@@ -9,6 +9,7 @@
 //             then a texture that borrows blocks from the ith old one (see borrowed.stet).
 //             The byte is 1 + i % 127. To an older `apply`, this reuses textures that aren't there
 //   the edits to the blocks of all those textures (see edits.stet)
+//   any number of zero bytes, as padding
 import cursor { Cursor }
 import leb128
 import parallel
@@ -234,7 +235,7 @@ fn read_body(previous: Build, body: [u8]) -> Build fails Damaged | cursor.Error 
 
   var input = cursor.new(body), found = read_layout(previous, edit input)
   found.edit_blocks((edit blocks) => edits.apply(edit blocks, edit input))
-  if not input.is_at_end() { fail Damaged {} }
+  if input.rest.any(byte => byte != 0) { fail Damaged {} }
   found
 }
 

@@ -54,7 +54,7 @@ test "a patch applies to its own old build, and does nothing to its new one" {
   expect apply(build_of([plain, plain]), file) fails :wrong_build
 }
 
-test "a patch that's cut short, extended or has any bit flipped is refused" {
+test "a patch that's cut short, has more than zeros after it or has any bit flipped is refused" {
   previous = build_of([plain, plain, none])
   file = if each(false, true) {
     between(previous, build_of([none, edited, wide]), Map.of_pairs([(1, 0)]))
@@ -62,7 +62,7 @@ test "a patch that's cut short, extended or has any bit flipped is refused" {
     between(previous, build_of([none, edited, plain]))
   }
 
-  expect apply(previous, file + [0]) fails :damaged
+  expect apply(previous, file + [1]) fails :damaged
   for offset in 0..file.size {
     expect apply(previous, file[..offset]) fails :damaged
     for bit in 0..8 {
@@ -74,6 +74,22 @@ test "a patch that's cut short, extended or has any bit flipped is refused" {
         expect apply(previous, flipped) fails :damaged
       }
     }
+  }
+}
+
+test "any number of zeros may follow a patch, and no other byte" (
+  before: [Sketch?; 3],
+  after: [Sketch?; 3],
+  stray: u8,
+) {
+  (previous, next) = (build_of(before), build_of(after))
+  (file, zeros) = (between(previous, next), List.filled(each(1, 2, 3, 19), u8(0)))
+  expect apply(previous, file + zeros) == next
+  expect apply(next, file + zeros) == next
+  for offset in file.size..file.size + zeros.size {
+    var spoiled = file + zeros
+    spoiled[offset] = max(stray, 1)
+    expect apply(previous, spoiled) fails :damaged
   }
 }
 
