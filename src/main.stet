@@ -42,6 +42,10 @@ data UpdateOptions {
   // reuse the old build's blocks for textures that were moved, copied or resized;
   // players need this version of apply, or a later one
   borrow: Bool,
+
+  // add zeros to bring the patch to a multiple of this size, within the budget;
+  // players need this version of apply, or a later one
+  pad: SectorSize = ByteCount { bytes: 1 },
 }
 
 data DecodeOptions {
@@ -50,6 +54,7 @@ data DecodeOptions {
 }
 
 data ByteCount { bytes: Int }
+type SectorSize = ByteCount where 1 <= it.bytes <= 16 << 20, "must be from 1 byte to 16MiB"
 
 ByteCount is Shown {
   fn text(self) -> Text { "{@bytes}" }
@@ -75,7 +80,8 @@ UpdateOptions is cli.Cli {
   out as "-o --out",
   budget as "--budget SIZE",
   floor as "--floor DB",
-  good_enough as "--good-enough DB"
+  good_enough as "--good-enough DB",
+  pad as "--pad SIZE"
 }
 
 fn main() -> u8 {
@@ -138,11 +144,12 @@ fn make_update(art: cli.File, options: UpdateOptions) {
   claim never uses files except [files.read, save_build, io.save, check_replaceable]
 
   // No release is made from artwork that has a link in it.
-  claim before Survey.release(_, _) { artwork.found_no_link() }
+  claim before Survey.release(_, _, _) { artwork.found_no_link() }
 
   // The release is made on the terms that were asked for.
-  claim before Survey.release(asked, limit) {
+  claim before Survey.release(asked, limit, sector_size) {
     limit == options.budget.bytes
+      and sector_size == options.pad.bytes
       and asked.standard.floor == Level(options.floor)
       and asked.standard.allows_busy == options.allow_busy
       and (asked.finder is not none) == options.borrow
@@ -157,7 +164,7 @@ fn make_update(art: cli.File, options: UpdateOptions) {
   standard = Standard(options.floor, options.good_enough, options.allow_busy)
   var survey = Survey(previous, standard, options.borrow)
   artwork.each_picture(art.path(), (name, source) => survey.add(name, source))
-  release = survey.release(max_bytes) catch e {
+  release = survey.release(max_bytes, options.pad.bytes) catch e {
     fail match e {
       OverBudget(over) => NoRelease {
         exit_code: 3,

@@ -596,6 +596,97 @@ test "a borrowed block answers for pixels that used to lie past an edge" with sc
   })
 }
 
+// ## Padding
+
+// Runs a scene in which both blocks of the wall have changed since v1, at 10 bytes each.
+fn with_recolored_wall(scene: fn()) {
+  scenarios.run(main, autostart: false, () => {
+    write_file("old/wall.ppm", grays(["AA"]))
+    write_file("art/wall.ppm", "P6 8 4 255\n{"xyz".repeat(32)}")
+    expect run_command("encode old -o v1") == CommandResult { stdout: "wall: exact\n" }
+    scene()
+  })
+}
+
+const both_halves = "wall: 0 kept, 2 half, 0 fresh; exact"
+
+test "--pad adds as few zeros as it can to the patch, and none to the build" with scenarios {
+  (sector, size) = each(("1", 93), ("31", 93), ("93", 93), ("92", 184), ("94", 94), ("1kB", 1000))
+  with_recolored_wall(() => {
+    expect_update("--budget 1MB --floor 30", [both_halves, "patch: 93 of 1000000 bytes"])
+    (plain_build, plain_patch) = (contents_of("v2"), contents_of("v2.patch"))
+    expect_update("--budget 1MB --floor 30 --pad {sector}", [
+      both_halves,
+      "patch: {size} of 1000000 bytes",
+    ])
+
+    expect contents_of("v2") == plain_build
+    expect contents_of("v2.patch") == plain_patch + List.filled(size - 93, u8(0))
+    expect run_command("update art --old mine -o v3 --patch p --budget 1MB --floor 30").stdout
+      == "wall: 2 kept, 0 half, 0 fresh; exact\npatch: 73 of 1000000 bytes\n"
+  })
+}
+
+test "a patch is padded even if it changes nothing, or borrows" with scenarios {
+  with_recolored_wall(() => {
+    write_file("art/wall.ppm", grays(["AA"]))
+    expect_update("--budget 1MB --floor 30 --pad 512", [
+      "wall: 2 kept, 0 half, 0 fresh; exact",
+      "patch: 512 of 1000000 bytes",
+    ])
+
+    write_file("moved/env/wall.ppm", grays(["AA"]))
+    options = "--budget 1MB --floor 30 --borrow --pad 4KiB"
+    expect run_command("update moved --old v1 -o v4 --patch p {options}").stdout.lines() == [
+      "env/wall: from wall; 2 kept, 0 half, 0 fresh; exact",
+      "wall: removed",
+      "patch: 4096 of 1000000 bytes",
+    ]
+
+    expect_success("apply v1 p -o mine")
+    expect contents_of("mine") == contents_of("v4")
+  })
+}
+
+test "a floor is refused if its padding doesn't fit, with the budget that it needs" with scenarios {
+  (sector, limit, needed) = each((1, 92, 93), (92, 183, 184), (512, 511, 512), (512, 0, 512))
+  with_recolored_wall(() => {
+    message = "the quality floor doesn't fit the budget: "
+      + "it needs {needed} bytes, and the budget is {limit}"
+    expect run_update("--budget {limit} --floor 30 --pad {sector}")
+      == refusal(message, exit_code: 3)
+    expect read_file_bytes("v2") is none and read_file_bytes("v2.patch") is none
+    expect_update("--budget {needed} --floor 30 --pad {sector}", [
+      both_halves,
+      "patch: {needed} of {needed} bytes",
+    ])
+  })
+}
+
+test "spare budget is spent only as far as its last whole sector" with scenarios {
+  with_recolored_wall(() => {
+    expect_update("--budget 99 --floor 0 --pad 45", [
+      "wall: 1 kept, 1 half, 0 fresh; 17.4 dB, worst block 14.4 dB at 4,0",
+      "patch: 90 of 99 bytes",
+    ])
+
+    expect_update("--budget 135 --floor 0 --pad 45", [both_halves, "patch: 135 of 135 bytes"])
+  })
+}
+
+test "a sector's size may be from 1 byte to 16MiB" with scenarios {
+  with_recolored_wall(() => {
+    for size in ["0", "0KiB", "-1", "0.5", "lots", "16777217", "17MB", "1e30"] {
+      outcome = run_update("--budget 1GB --floor 30 --pad {size}")
+      expect outcome.exit_code == 2 and outcome.stdout == "" and outcome.stderr.contains("--pad")
+    }
+
+    expect read_file_bytes("v2") is none and read_file_bytes("v2.patch") is none
+    expect run_update("--budget 16MB --floor 30 --pad 16MiB").stderr
+      .contains("needs 16777216 bytes")
+  })
+}
+
 // ## Decoding into a folder that has files
 
 fn one_pixel(samples: Str) -> Text {

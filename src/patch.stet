@@ -55,6 +55,13 @@ pub fn between(previous: Build, next: Build, lenders: Lenders = Map()) -> List<u
   output
 }
 
+// Adds as few zeros as bring a patch to a whole number of sectors.
+pub fn pad(edit file: List<u8>, sector_size: Size) {
+  require sector_size > 0
+
+  file.grow_to(file.size.round_up(sector_size), 0)
+}
+
 // Returns the size of the patch if it edits no block. That depends only on which textures there
 // are, and what they borrow from.
 pub fn overhead(previous: Build, next: Build, lenders: Lenders = Map()) -> Size {

@@ -171,8 +171,10 @@ fn record(found: [Candidates], edit offers: List<Offer>, edit replacements: List
   }
 }
 
-pub fn Survey.release(self, max_bytes: Int) -> Release fails OutOfReach | OverBudget {
-  require max_bytes >= 0
+// The patch is padded to a whole number of sectors, and its padding counts against `max_bytes`.
+pub fn Survey.release(self, max_bytes: Int, sector_size: Size = 1) -> Release
+    fails OutOfReach | OverBudget {
+  require max_bytes >= 0, sector_size > 0
 
   // These two are checked on every call. `patch.round_trip` proves that the second check passes.
   claim if succeeds { result.patch.size <= max_bytes }
@@ -212,13 +214,15 @@ pub fn Survey.release(self, max_bytes: Int) -> Release fails OutOfReach | OverBu
   if @out_of_reach() is some(refusal) { fail refusal }
 
   overhead = patch.overhead(@previous, @unedited, lenders_of(@loans))
-  choices = budget.choose(@offers, max_bytes - overhead) catch refusal {
-    fail OverBudget { needed: overhead + refusal.needed }
+  usable = max_bytes - max_bytes % sector_size
+  choices = budget.choose(@offers, usable - overhead) catch refusal {
+    fail OverBudget { needed: (overhead + refusal.needed).round_up(sector_size) }
   }
 
   next = @build_with(choices)
   lenders = lenders_of(@loans).filter((i, _) => @sent_whole(i, choices) is none)
-  file = patch.between(@previous, next, lenders)
+  var file = patch.between(@previous, next, lenders)
+  patch.pad(edit file, sector_size)
 
   // A bad patch would reach every player, so the real bytes are checked each time.
   if file.size > max_bytes { panic("the patch costs more than its choices did") }
