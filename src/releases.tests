@@ -207,7 +207,13 @@ fn overhead_of(installed: Build, folder: [Art]) -> Int {
 
 // ## Comparing them
 
-data Terms { floor: F64, good_enough: F64, spare: Int, borrows: Bool = false }
+data Terms {
+  floor: F64,
+  good_enough: F64,
+  spare: Int,
+  borrows: Bool = false,
+  sector_size: Size = 1,
+}
 
 fn release_of(
   installed: Build,
@@ -215,6 +221,7 @@ fn release_of(
   standard: Standard,
   borrows: Bool,
   max_bytes: Int,
+  sector_size: Size = 1,
 ) -> Release {
   var survey = Survey(installed, standard, borrows)
   for art in folder {
@@ -222,7 +229,7 @@ fn release_of(
     survey.add(art.name, source)
   }
 
-  survey.release(max_bytes)
+  survey.release(max_bytes, sector_size)
 }
 
 // Checks a texture's blocks and its line of the report, and returns what it adds to the overhead.
@@ -281,6 +288,33 @@ fn Place.dearest_price(self, terms: Terms) -> Int {
   @ways.sorted_by(way => (way.error, way.price))[0].price
 }
 
+// The size of a file, once zeros have been added one at a time until its last sector is full.
+fn padded_size(size: Int, sector_size: Size) -> Int {
+  var total = size
+  while total % sector_size != 0 { total += 1 }
+  total
+}
+
+// `unpadded` is the smallest budget that would do without padding.
+fn check_padding(installed: Build, folder: [Art], terms: Terms, unpadded: Int) {
+  standard = Standard(terms.floor, terms.good_enough, allows_busy: true)
+  (borrows, sector_size) = (terms.borrows, terms.sector_size)
+  needed = padded_size(unpadded, sector_size)
+  expect release_of(installed, folder, standard, borrows, needed - 1, sector_size) fails OverBudget(
+    refusal
+  ) and refusal.needed == needed
+
+  made = release_of(installed, folder, standard, borrows, needed + terms.spare, sector_size)
+  expect made.patch.size <= needed + terms.spare
+  expect patch.apply(installed, made.patch).bytes() == made.build.bytes()
+
+  // But for its zeros, it's the release that the budget's whole sectors would buy.
+  whole_sectors = needed + terms.spare / sector_size * sector_size
+  plain = release_of(installed, folder, standard, borrows, whole_sectors)
+  zeros = List.filled(padded_size(plain.patch.size, sector_size) - plain.patch.size, u8(0))
+  expect made == Release { ..plain, patch: plain.patch + zeros }
+}
+
 // Makes one release on the smallest budget plus the spare, and returns what a player then has.
 fn check_release(installed: Build, folder: [Art], terms: Terms) -> Build {
   sources = folder.map(art => if terms.borrows { source_of(installed, art) } else { none })
@@ -313,6 +347,7 @@ fn check_release(installed: Build, folder: [Art], terms: Terms) -> Build {
   }
 
   expect made.patch.size == size and size <= needed + terms.spare
+  check_padding(installed, folder, terms, needed)
 
   strict = Standard(terms.floor, terms.good_enough)
   busy_count = places.sum(row => row.count(place => place.is_busy()))
@@ -334,6 +369,7 @@ fn drawn_terms(edit rng: random.Rng) -> Terms {
     floor: F64(200 + rng.below(350)) / 10.0,
     good_enough: F64(20 + rng.below(50)),
     spare: [0, rng.below(100), plenty][rng.below(3)],
+    sector_size: 1 + rng.below([4, 40, 600][rng.below(3)]),
   }
 }
 

@@ -72,6 +72,14 @@ old, new, patch = (Path(name).read_bytes() for name in ("v1", "v2", "patch"))
 assert BUDGET - 10 < len(patch) <= BUDGET
 assert apply(old, patch) == new
 
+# Two sectors fit the budget, so a padded patch is what 8,192 bytes would buy, and then zeros.
+spend = f"update art2 --old v1 -o v3 --floor {FLOOR} --allow-busy --budget"
+texpatch(f"{spend} 8192 --patch plain")
+assert texpatch(f"{spend} {BUDGET} --patch padded --pad 4KiB").endswith("8192 of 12000 bytes\n")
+plain, padded = (Path(name).read_bytes() for name in ("plain", "padded"))
+assert len(plain) < 8192 and padded == plain.ljust(8192, b"\0")
+assert apply(old, plain) == Path("v3").read_bytes()
+
 # The only blocks that are below the floor are those that the report owns up to.
 lines = dict(line.split(": ") for line in report.splitlines())
 for name, offsets in block_offsets(new).items():

@@ -58,6 +58,13 @@ assert os.path.getsize("patch") > COUNT * SIDE * SIDE
 texpatch("apply v0 patch -o patched")
 assert filecmp.cmp("v2", "patched", shallow=False)
 
+# With the largest sector, most of the last one is padding.
+SECTOR = 16 * 2**20
+texpatch(f"update art1 --old v0 -o v2 --patch patch --budget {COUNT * 40}MB --floor 28 --pad 16MiB")
+assert os.path.getsize("patch") == (COUNT + 1) * SECTOR
+texpatch("apply v0 patch -o patched")
+assert filecmp.cmp("v2", "patched", shallow=False)
+
 # Each texture is moved as well as brightened, so it has to borrow to fit the same budget.
 Path("art3").mkdir()
 os.rename("art2", "art3/moved")
