@@ -36,10 +36,14 @@ pub fn put(before: [Block], after: [Block], edit output: List<u8>) {
 }
 
 pub fn apply(edit blocks: [Block], edit input: Cursor) fails Damaged | cursor.Error {
-  // Given what `put` wrote, this leaves exactly the blocks that it was written for.
+  // Given what `put` wrote, this leaves exactly the blocks that it was written for, and reads no
+  // further.
   claim every after: List<Block> {
-    if after.size == blocks.size and old input.rest == pages_from(0, old blocks, after) {
-      succeeds and blocks == after and input.rest == []
+    if after.size == blocks.size
+        and (old input.rest).starts_with(pages_from(0, old blocks, after)) {
+      succeeds
+        and blocks == after
+        and old input.rest == pages_from(0, old blocks, after) + input.rest
     }
   }
 
@@ -47,8 +51,12 @@ pub fn apply(edit blocks: [Block], edit input: Cursor) fails Damaged | cursor.Er
   while start < blocks.size {
     invariant start <= blocks.size and blocks[start..] == (old blocks)[start..]
     invariant every after: List<Block> {
-      if after.size == blocks.size and old input.rest == pages_from(0, old blocks, after) {
-        blocks[..start] == after[..start] and input.rest == pages_from(start, old blocks, after)
+      if after.size == blocks.size
+          and (old input.rest).starts_with(pages_from(0, old blocks, after)) {
+        blocks[..start] == after[..start]
+          and input.rest
+            == pages_from(start, old blocks, after)
+              + (old input.rest)[pages_from(0, old blocks, after).size..]
       }
     }
 

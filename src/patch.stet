@@ -59,6 +59,8 @@ pub fn between(previous: Build, next: Build, lenders: Lenders = Map()) -> List<u
 pub fn pad(edit file: List<u8>, sector_size: Size) {
   require sector_size > 0
 
+  claim file.size % sector_size == 0 and pads(file, old file, sector_size)
+
   file.grow_to(file.size.round_up(sector_size), 0)
 }
 
@@ -109,6 +111,18 @@ pub proof fn round_trip(previous: Build, next: Build, lenders: Lenders) {
   require every _, lender in lenders { lender < previous.textures.size }
 
   claim apply(previous, between(previous, next, lenders)) == next
+}
+
+// So does a file that has any number of zeros after the patch, and any other byte there is damage.
+pub proof fn only_zeros_may_follow(previous: Build, next: Build, lenders: Lenders, file: [u8]) {
+  require every _, lender in lenders { lender < previous.textures.size }
+  require file.starts_with(between(previous, next, lenders))
+
+  claim if is_padding(file[between(previous, next, lenders).size..]) {
+    apply(previous, file) == next
+  } else {
+    apply(previous, file) fails :damaged
+  }
 }
 
 fn digest(release: Build) -> [u8; digest_size] {
@@ -233,8 +247,12 @@ fn read_body(previous: Build, body: [u8]) -> Build fails Damaged | cursor.Error 
       every next: Build {
         if lays_out(entries, previous, base, base.textures.size)
             and base.textures == next.textures
-            and body == body_bytes(entries, previous, base, next) {
-          succeeds and result == next
+            and body.starts_with(body_bytes(entries, previous, base, next)) {
+          if is_padding(body[body_bytes(entries, previous, base, next).size..]) {
+            succeeds and result == next
+          } else {
+            fails
+          }
         }
       }
     }
@@ -349,6 +367,17 @@ fn reuse(previous: Build, first: Size, count: Size, edit next: Build) fails Dama
 
 spec fn body_bytes(entries: [Entry], previous: Build, base: Build, next: Build) -> List<u8> {
   layout_bytes(entries, previous, base) + edits.pages_from(0, base.blocks, next.blocks)
+}
+
+// Whether the file is the patch, and then less than a sector of zeros.
+pub spec fn pads(file: [u8], plain: [u8], sector_size: Int) -> Bool {
+  file.starts_with(plain)
+    and is_padding(file[plain.size..])
+    and file.size < plain.size + sector_size
+}
+
+spec fn is_padding(bytes: [u8]) -> Bool {
+  every byte in bytes { byte == 0 }
 }
 
 spec fn layout_bytes(entries: [Entry], previous: Build, base: Build) -> List<u8> {

@@ -176,9 +176,19 @@ pub fn Survey.release(self, max_bytes: Int, sector_size: Size = 1) -> Release
     fails OutOfReach | OverBudget {
   require max_bytes >= 0, sector_size > 0
 
-  // These two are checked on every call. `patch.round_trip` proves that the second check passes.
+  // These two are checked on every call. `patch.only_zeros_may_follow` proves that the second
+  // check passes.
   claim if succeeds { result.patch.size <= max_bytes }
   claim if succeeds { patch.apply(@previous, result.patch) == result.build }
+
+  // The file is a whole number of sectors, and holds just the patch and the fewest zeros for that.
+  claim if succeeds { result.patch.size % sector_size == 0 }
+  claim if succeeds {
+    any lenders: Lenders {
+      (every _, lender in lenders { lender < @previous.textures.size })
+        and patch.pads(result.patch, patch.between(@previous, result.build, lenders), sector_size)
+    }
+  }
 
   // The build has just the textures that were added, and each of their blocks meets the standard.
   claim if succeeds {
@@ -199,7 +209,8 @@ pub fn Survey.release(self, max_bytes: Int, sector_size: Size = 1) -> Release
   // A release is refused for just two reasons, and the report owns up to every busy block.
   claim (fails OutOfReach { .. }) == (not @standard.allows_busy and @has_busy_block())
   claim if not fails OutOfReach { .. } {
-    least = patch.overhead(@previous, @unedited, lenders_of(@loans)) + budget.least_price(@offers)
+    price = patch.overhead(@previous, @unedited, lenders_of(@loans)) + budget.least_price(@offers)
+    least = (price + sector_size - 1) / sector_size * sector_size
     if least <= max_bytes { succeeds } else { fails OverBudget { needed } and needed == least }
   }
 
