@@ -955,3 +955,26 @@ test "any textures are all decoded, unless one's picture is above another's" wit
     expect outcome == CommandResult {} and written == names.size
   })
 }
+
+// ## Outputs that can't be saved
+
+// Runs a scene in which an earlier update has left v2 and v2.patch, and the wall has changed again.
+fn with_earlier_update(scene: fn()) {
+  with_repainted_wall(() => {
+    expect run_update("--budget 1MB --floor 30").exit_code == 0
+    write_file("art/wall.ppm", "P6 8 1 255\n{"0".repeat(24)}")
+    scene()
+  })
+}
+
+test "a mistyped output leaves the other one as it was" with scenarios {
+  (outputs, mistyped) =
+    each(("-o nodir/v3 --patch v2.patch", "nodir/v3"), ("-o v2 --patch nodir/p", "nodir/p"))
+  with_earlier_update(() => {
+    had = (contents_of("v2"), contents_of("v2.patch"))
+    expect run_command("update art --old v1 {outputs} --budget 1MB --floor 30")
+      == refusal("\"{mistyped}\": no such file or folder")
+    expect (contents_of("v2"), contents_of("v2.patch")) == had
+    expect run_command("apply v2 v2.patch -o mine") == CommandResult {}
+  })
+}
