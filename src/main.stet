@@ -143,6 +143,10 @@ fn make_update(art: cli.File, options: UpdateOptions) {
 
   claim never uses files except [files.read, save_build, io.save, check_replaceable]
 
+  // Neither output is touched until a trial save of each has passed.
+  claim before save_build(_, _) { options.can_be_saved() }
+  claim before io.save(_, _, _) { options.can_be_saved() }
+
   // No release is made from artwork that has a link in it.
   claim before Survey.release(_, _, _) { artwork.found_no_link() }
 
@@ -182,6 +186,10 @@ fn make_update(art: cli.File, options: UpdateOptions) {
   check_apart(options.patch, options.out)
   save_patch(release.patch, options.patch)
   print_lines(report.of_release(release, previous, max_bytes))
+}
+
+spec fn UpdateOptions.can_be_saved(self) -> Bool {
+  check_replaceable(@out) returned _ and check_replaceable(@patch) returned _
 }
 
 // Only a plain file is read, since a pipe or a device may never end.

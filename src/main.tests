@@ -978,3 +978,54 @@ test "a mistyped output leaves the other one as it was" with scenarios {
     expect run_command("apply v2 v2.patch -o mine") == CommandResult {}
   })
 }
+
+fn all_files() -> Map<Text, List<u8>> { main_host().edit_disk(disk => copy disk.files) }
+
+const unsavable: List<Text> = [
+  "nodir/x", "nodir/", "v1/x", "link_to_nodir", "read_only/x", "read_only/file", "closed/x",
+  "read_only_file", "empty", "link_to_empty", "pipe", "link_to_pipe", "/dev/disk", "/dev/null",
+]
+
+fn make_unsavable_places() {
+  for file in ["read_only/file", "read_only_file", "closed/file", "/dev/disk"] {
+    write_file(file, "earlier")
+  }
+
+  make_link("link_to_nodir", "nodir/x")
+  make_link("link_to_empty", "empty")
+  make_link("link_to_pipe", "pipe")
+  main_host().edit_disk(disk => {
+    with Fs, Disk, FileInfo, FileControl = edit disk {
+      file_details.make_pipe("pipe", 0o666)
+      file_details.chmod("read_only", 0o555)
+      file_details.chmod("read_only_file", 0o444)
+      file_details.chmod("closed", 0)
+    }
+  })
+}
+
+test "whichever output can't be saved, an update names it, and changes and creates nothing"
+    with scenarios {
+  place = each(unsavable)
+  outputs = each(
+    "-o {place} --patch v2.patch",
+    "-o {place} --patch new",
+    "-o v2 --patch {place}",
+    "-o new --patch {place}",
+  )
+
+  with_earlier_update(() => {
+    write_file("art/busy.ppm", speckled)
+    make_unsavable_places()
+    had = all_files()
+    start = "update art --old v1 {outputs}"
+    outcome = run_command("{start} --budget 1MB --floor 30")
+    expect all_files() == had
+    expect outcome.exit_code == 1 and outcome.stdout == "" and outcome.stderr.contains(place)
+
+    // A floor that can't be met is reported first.
+    expect run_command("{start} --budget 1 --floor 30").exit_code == 3
+    expect run_command("{start} --budget 1MB --floor 40").exit_code == 4
+    expect all_files() == had
+  })
+}

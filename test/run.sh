@@ -54,11 +54,24 @@ for command in 'encode art -o' 'apply v1 patch -o' \
     expect_exit 1 timeout 10 "$PROGRAM" $command $place
   done
 
-  for place in /dev/null link_to_nothing; do
-    expect_exit 0 timeout 10 "$PROGRAM" $command $place
-  done
-
+  expect_exit 0 timeout 10 "$PROGRAM" $command link_to_nothing
   rm nothing
+done
+
+expect_exit 0 "$PROGRAM" encode art -o /dev/null
+expect_exit 0 "$PROGRAM" apply v1 patch -o /dev/null
+
+# An update that can't save one output leaves the other alone, and makes no file.
+mkdir kept
+echo earlier > kept/file
+for place in nodir/x pipe link_to_pipe seen /dev/stdout /dev/full /dev/null; do
+  for other in kept/file kept/new; do
+    for outputs in "-o $place --patch $other" "-o $other --patch $place"; do
+      expect_exit 1 timeout 10 "$PROGRAM" update art --old v1 --budget 1kB --floor 30 $outputs
+      expect_text err "$place"
+      [ "$(ls -A kept) $(cat kept/file)" = 'file earlier' ]
+    done
+  done
 done
 
 # Standard output is refused even if it leads to a file that already holds the very same patch.
