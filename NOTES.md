@@ -1,7 +1,7 @@
 # Notes
 
 ## Open questions
-None.
+- Should `update` still take `/dev/null` as an output? It used to, and `encode` and `apply` do. The owner's rule refuses an output that's "a device", with no exception, so it's refused.
 
 ## Rules that must always hold
 1. Applying the patch to the old build gives exactly the new build's bytes, whether or not it borrows or is padded.
@@ -20,6 +20,7 @@ None.
 14. When no texture has a source, `--borrow` changes nothing: not the build, the patch, the report or a refusal.
 15. A patch made with `--pad SIZE` ends with as few zero bytes as bring its size to a multiple of SIZE.
 16. `--pad 1` changes nothing: not the build, the patch, the report or a refusal.
+17. An update that's refused for a missing folder, or for an output that isn't a plain file, changes no file.
 
 ## Other rules
 - Error counts red, green, blue and alpha equally, even where a pixel is transparent, since games keep other data in alpha. A picture without alpha is opaque, and still counts as four channels. Pixels past a picture's edge don't count.
@@ -40,4 +41,5 @@ None.
 - If a file appears in a picture's place while `decode` runs, or another `decode` is saving that picture, it may exit 1 with some pictures written.
 - `decode` compares textures' names exactly. On a disk that ignores case, two that differ only in case share a picture's place, so it may stop at the second, or with `--replace` write it over the first.
 - A build or a patch can't be written to a pipe or to standard output.
-- If `update` fails while saving, it may leave the new build with no patch, or have emptied the patch that was there. Running it again finishes the job.
+- An output that clashes with an input, or with the other output, is refused before the floor is looked at.
+- If `update` is killed while saving, or the disk fails, it may leave the new build with no patch, or have emptied the patch that was there. Running it again finishes the job.

@@ -159,10 +159,8 @@ fn make_update(art: cli.File, options: UpdateOptions) {
       and (asked.finder is not none) == options.borrow
   }
 
-  check_apart(options.out, options.patch)
-  for output in [options.out, options.patch] {
-    for input in [art, options.previous] { check_apart(output, input) }
-  }
+  // A clash is reported at once, but an output that can't be looked up waits for the second check.
+  check_outputs_apart(art, options) catch io.Error(_) {}
 
   (previous, max_bytes) = (load_build(options.previous), options.budget.bytes)
   standard = Standard(options.floor, options.good_enough, options.allow_busy)
@@ -178,13 +176,18 @@ fn make_update(art: cli.File, options: UpdateOptions) {
     }
   }
 
+  check_outputs_apart(art, options)
+  check_replaceable(options.out)
+  check_replaceable(options.patch)
+
   // Whatever fails, a usable patch is never left beside a build that it doesn't give.
-  if holds_something_else(options.patch.path(), release.patch) { save_patch([], options.patch) }
+  patch_path = options.patch.path()
+  if holds_something_else(patch_path, release.patch) { io.save(patch_path, []) }
   save_build(release.build, options.out)
 
   // Some names can't be seen to clash until one of them is a file, as on a disk that ignores case.
   check_apart(options.patch, options.out)
-  save_patch(release.patch, options.patch)
+  io.save(patch_path, release.patch)
   print_lines(report.of_release(release, previous, max_bytes))
 }
 
@@ -192,10 +195,15 @@ spec fn UpdateOptions.can_be_saved(self) -> Bool {
   check_replaceable(@out) returned _ and check_replaceable(@patch) returned _
 }
 
-// Only a plain file is read, since a pipe or a device may never end.
 fn holds_something_else(path: Path, contents: [u8]) -> Bool {
-  found = io.stat(path) else return false
-  found.kind is not :file or io.read(path) != contents
+  io.stat(path) is not none and io.read(path) != contents
+}
+
+fn check_outputs_apart(art: cli.File, options: UpdateOptions) {
+  check_apart(options.out, options.patch)
+  for output in [options.out, options.patch] {
+    for input in [art, options.previous] { check_apart(output, input) }
+  }
 }
 
 // The output may be the old build itself, which is then replaced whole or not at all.
@@ -261,21 +269,22 @@ fn save_build(release: Build, out: cli.File) {
   io.save_with(out.path(), fill: add => release.write(add))
 }
 
-// This uses `io.save` so that claims can name the bytes, which they can't with `io.save_with`.
-fn save_patch(contents: [u8], out: cli.File) {
-  check_replaceable(out)
-  io.save(out.path(), contents)
-}
-
 data Abandoned {}
 
-// `io.save` writes straight to a device or to standard output, where the report would run on from
-// the patch. `io.save_with` refuses those, so this begins such a save and then abandons it.
+// Refuses a place where no plain file can be saved, by beginning a save there and abandoning it.
 fn check_replaceable(out: cli.File) {
   claim io.save_with never returned _
-  claim never uses files except [io.save_with]
+  claim never uses files except [files.read, io.save_with]
 
-  io.save_with(out.path(), fill: _ => fail Abandoned {}) catch Abandoned(_) {}
+  path = out.path()
+  if io.stat(path) is some(found) and found.kind is not :file {
+    fail io.error(path, if found.kind is :folder { :is_folder } else { :not_file })
+  }
+
+  io.save_with(path, fill: _ => fail Abandoned {}) catch e {
+    // The failure may name where a link leads, and not the output.
+    if e is io.Error(failure) { fail io.error(path, failure.reason) }
+  }
 }
 
 fn print_lines(lines: [Text]) {

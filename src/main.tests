@@ -981,9 +981,10 @@ test "a mistyped output leaves the other one as it was" with scenarios {
 
 fn all_files() -> Map<Text, List<u8>> { main_host().edit_disk(disk => copy disk.files) }
 
+// test/run.sh tries pipes, since the fake disk takes any pipe's real path to be the working folder.
 const unsavable: List<Text> = [
   "nodir/x", "nodir/", "v1/x", "link_to_nodir", "read_only/x", "read_only/file", "closed/x",
-  "read_only_file", "empty", "link_to_empty", "pipe", "link_to_pipe", "/dev/disk", "/dev/null",
+  "read_only_file", "link_to_file", "empty", "link_to_empty", "/dev/disk", "/dev/null",
 ]
 
 fn make_unsavable_places() {
@@ -993,10 +994,9 @@ fn make_unsavable_places() {
 
   make_link("link_to_nodir", "nodir/x")
   make_link("link_to_empty", "empty")
-  make_link("link_to_pipe", "pipe")
+  make_link("link_to_file", "read_only_file")
   main_host().edit_disk(disk => {
     with Fs, Disk, FileInfo, FileControl = edit disk {
-      file_details.make_pipe("pipe", 0o666)
       file_details.chmod("read_only", 0o555)
       file_details.chmod("read_only_file", 0o444)
       file_details.chmod("closed", 0)

@@ -69,6 +69,7 @@ for place in nodir/x pipe link_to_pipe seen /dev/stdout /dev/full /dev/null; do
     for outputs in "-o $place --patch $other" "-o $other --patch $place"; do
       expect_exit 1 timeout 10 "$PROGRAM" update art --old v1 --budget 1kB --floor 30 $outputs
       expect_text err "$place"
+      expect_exit 3 timeout 10 "$PROGRAM" update art --old v1 --budget 1 --floor 30 $outputs
       [ "$(ls -A kept) $(cat kept/file)" = 'file earlier' ]
     done
   done
