@@ -1029,3 +1029,21 @@ test "whichever output can't be saved, an update names it, and changes and creat
     expect all_files() == had
   })
 }
+
+// ## Textures that were saved in another format
+
+fn format_refusal(file: Str) -> Text {
+  "texpatch: \"art/{file}\" isn't a .ppm or .pam file, so its texture would be removed. "
+    + "Convert the file, or take it out if the removal is meant\n"
+}
+
+test "a texture that's saved in another format isn't removed from the game" with scenarios {
+  with_repainted_wall(() => {
+    scenarios.remove_file("art/wall.ppm")
+    write_file("art/wall.png", "not a picture that it reads")
+    outcome = run_update("--budget 1MB --floor 30")
+    expect (outcome.exit_code, outcome.stdout) == (1, "")
+    expect outcome.stderr.ends_with(format_refusal("wall.png"))
+    expect read_file_bytes("v2") is none and read_file_bytes("v2.patch") is none
+  })
+}
