@@ -1047,3 +1047,80 @@ test "a texture that's saved in another format isn't removed from the game" with
     expect read_file_bytes("v2") is none and read_file_bytes("v2.patch") is none
   })
 }
+
+// Files that aren't pictures, in the order of their paths, each with the old texture that it's
+// named for. The others only come close, or are hidden.
+const skipped_files: List<(Text, Text?)> = [
+  (".a.png", none),
+  ("A.png", none),
+  ("a-b.tga", "a-b"),
+  ("a.b/c", "a.b/c"),
+  ("a.b/d", none),
+  ("a.png", "a"),
+  ("a.ppm.bak", none),
+  ("a/c.d.png", "a/c.d"),
+  ("a/c.e", none),
+  ("b/a.png", none),
+]
+
+const old_names: List<Text> = ["a", "a-b", "a.b/c", "a/c.d"]
+
+test "an update is refused exactly if a texture that it would remove has a skipped file" (
+  has_picture: [Bool; 4],
+  has_file: [Bool; 10],
+  borrows: Bool,
+) with scenarios {
+  scenarios.run(main, autostart: false, () => {
+    var removed = Set<Text>()
+    write_file("art/.keep", "")
+    for i, name in old_names {
+      write_file("old/{name}.ppm", stripes)
+      if has_picture[i] { write_file("art/{name}.PPM", stripes) } else { removed.add(name) }
+    }
+
+    expect_success("encode old -o v1")
+    options = "--budget 1MB --floor 30{if borrows { " --borrow" } else { "" }}"
+    without_files = (run_update(options), run_command("encode art -o v3"))
+    var first: Text? = none
+    for i, (file, texture) in skipped_files {
+      if not has_file[i] { continue }
+      write_file("art/{file}", "layers")
+      if first is none and texture is some(name) and removed.has(name) { first = file }
+    }
+
+    write_file("v2", "earlier")
+    had = all_files()
+    outcome = run_update(options)
+    if first is some(file) {
+      expect (outcome.exit_code, outcome.stdout) == (1, "") and all_files() == had
+      expect outcome.stderr.ends_with(format_refusal(file))
+    } else {
+      expect (outcome.exit_code, outcome.stdout)
+        == (without_files.0.exit_code, without_files.0.stdout)
+    }
+
+    encoded = run_command("encode art -o v3")
+    expect (encoded.exit_code, encoded.stdout)
+      == (without_files.1.exit_code, without_files.1.stdout)
+  })
+}
+
+test "a skipped file is named before a floor is refused, and even if its texture would lend"
+    with scenarios {
+  options = each("--budget 1 --floor 30", "--budget 1MB --floor 40", "--budget 1MB --floor 0")
+  with_moved(speckled, speckled, () => {
+    write_file("art/a.png", "")
+    outcome = run_update("{options}{each("", " --borrow")}")
+    expect outcome.exit_code == 1 and outcome.stderr.ends_with(format_refusal("a.png"))
+  })
+}
+
+test "a skipped file beside its texture's picture only gets a warning" with scenarios {
+  with_recolored_wall(() => {
+    write_file("art/wall.psd", "layers")
+    expect run_update("--budget 1MB --floor 30") == CommandResult {
+      stdout: "{both_halves}\npatch: 93 of 1000000 bytes\n",
+      stderr: "texpatch: skipped art/wall.psd, which isn't a .ppm or .pam file\n",
+    }
+  })
+}
