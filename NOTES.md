@@ -21,13 +21,14 @@
 15. A patch made with `--pad SIZE` ends with as few zero bytes as bring its size to a multiple of SIZE.
 16. `--pad 1` changes nothing: not the build, the patch, the report or a refusal.
 17. An update that's refused for a missing folder, or for an output that isn't a plain file, changes no file.
+18. No update removes a texture while the artwork has a skipped file with its name.
 
 ## Other rules
 - Error counts red, green, blue and alpha equally, even where a pixel is transparent, since games keep other data in alpha. A picture without alpha is opaque, and still counts as four channels. Pixels past a picture's edge don't count.
 - A texture's name is its path in the artwork folder, less the extension. Two pictures with one name are refused, and so is a folder with none.
 - A picture file holds one picture and nothing after it. Just one byte of whitespace comes between its header and its samples, so a comment there is refused.
-- Hidden files and folders are ignored, and other files that aren't .ppm or .pam are skipped with a warning. A hard link counts as a plain file. Of several symbolic links, a refusal names just the first.
-- Without `--borrow`, a texture reuses blocks only from an old one with the same name and size. Any other is sent whole, out of the budget. One that's missing from the artwork is removed, and the report says so, even if it's a source.
+- Hidden files and folders are ignored, and other files that aren't .ppm or .pam are skipped with a warning. A skipped file's name is its path less any last extension, compared exactly, so `wall` and `wall.png` have the name `wall`, but `Wall.png` and `wall.pam.bak` don't. A hard link counts as a plain file. Of several symbolic links, a refusal names just the first.
+- Without `--borrow`, a texture reuses blocks only from an old one with the same name and size. Any other is sent whole, out of the budget. One that has no file in the artwork is removed, and the report says so, even if it's a source.
 - With `--borrow`, any other gets at most one source, as it is in the old build: the texture with its name, or else the one of its size with the least total error against the new artwork, with ties going to the first name. A source may serve several textures, and may itself be changed or removed.
 - A borrowing texture costs what it would if new, less 16 bytes for each block that has a source block, plus 10 or 18 for each of those that's replaced, plus 2 to name the source. Naming it takes 3 or 4 bytes if the old build has 128 to 16,383 textures, and up to 2 more for each 128 times as many.
 - If that comes to as much as sending it whole, it's sent whole and reported as new. Each block is then the best of its candidates, and the fresh one on a tie. Spare budget is shared out at 10 and 18 bytes a block, and what's freed when it makes a texture whole isn't spent again.

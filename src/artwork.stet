@@ -9,10 +9,11 @@ import ./picture { Picture }
 data Source { name: Text, file: Text }
 
 // Calls `visit` with each texture's name and picture, in the order of their names. Only one picture
-// is in memory at a time.
-pub fn each_picture(path: Path, visit: fn(Str, Picture)) {
+// is in memory at a time. It first refuses artwork in which one of `previous`'s textures has only a
+// file in another format.
+pub fn each_picture(path: Path, previous: Build, visit: fn(Str, Picture)) {
   folder = io.Folder.open_to_read(path)
-  for source in list_sources(folder) {
+  for source in list_sources(folder, previous) {
     contents = folder.read(source.file)
     found = netpbm.read(contents) catch e {
       fail error.other("{folder.name_of(source.file)}: {system.unquoted_line(e.message)}")
@@ -29,10 +30,10 @@ pub spec fn found_no_link() -> Bool {
   }
 }
 
-fn list_sources(folder: io.Folder) -> List<Source> {
+fn list_sources(folder: io.Folder, previous: Build) -> List<Source> {
   claim if succeeds { found_no_link() }
 
-  var sources = List<Source>()
+  var sources = List<Source>(), skipped = List<Text>()
   for entry in folder.walk(enter: below => not is_hidden(below)) {
     if entry.stat.kind is :folder or is_hidden(entry.name) { continue }
 
@@ -41,11 +42,21 @@ fn list_sources(folder: io.Folder) -> List<Source> {
       fail error.other("{folder.name_of(entry.name)} is a link, and artwork can't have links in it")
     }
 
-    (name, extension) = entry.name.cut_last('.')
+    (name, extension) = cut_extension(entry.name)
     if extension?.lower_ascii() is some("ppm" | "pam") {
       sources.push(Source { name, file: entry.name })
     } else {
       Log.line("texpatch: skipped {folder.name_of(entry.name)}, which isn't a .ppm or .pam file")
+      skipped.push(entry.name)
+    }
+  }
+
+  names = Set.of(sources.map(source => source.name))
+  for file in skipped.sorted() {
+    (name, _) = cut_extension(file)
+    if previous.find_name(name) is not none and not names.has(name) {
+      advice: LogLine = "Convert the file, or take it out if the removal is meant"
+      fail error.other("skipping {folder.name_of(file)} would remove its texture. {advice}")
     }
   }
 
@@ -60,6 +71,12 @@ fn list_sources(folder: io.Folder) -> List<Source> {
   }
 
   sources
+}
+
+// A dot in a folder's name doesn't begin an extension.
+fn cut_extension(path: Str) -> (Str, Str?) {
+  (name, extension) = path.cut_last('.')
+  if extension is some(rest) and rest.has('/') { (path, none) } else { (name, extension) }
 }
 
 fn is_hidden(path: Str) -> Bool { path.starts_with(".") or path.contains("/.") }

@@ -113,7 +113,7 @@ fn encode(art: cli.File, out: cli.File) {
 
   check_apart(out, art)
   var release = Build.new(), lines = List<Text>()
-  artwork.each_picture(art.path(), (name, source) => {
+  artwork.each_picture(art.path(), previous: Build.new(), (name, source) => {
     fits = source.encode()
     release.add(name, source.dimensions, fits.map(fresh => fresh.block))
     summary = quality.summarize(source.dimensions, position => fits[position].error)
@@ -165,7 +165,7 @@ fn make_update(art: cli.File, options: UpdateOptions) {
   (previous, max_bytes) = (load_build(options.previous), options.budget.bytes)
   standard = Standard(options.floor, options.good_enough, options.allow_busy)
   var survey = Survey(previous, standard, options.borrow)
-  artwork.each_picture(art.path(), (name, source) => survey.add(name, source))
+  artwork.each_picture(art.path(), previous, (name, source) => survey.add(name, source))
   release = survey.release(max_bytes, options.pad.bytes) catch e {
     fail match e {
       OverBudget(over) => NoRelease {

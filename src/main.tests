@@ -1033,7 +1033,7 @@ test "whichever output can't be saved, an update names it, and changes and creat
 // ## Textures that were saved in another format
 
 fn format_refusal(file: Str) -> Text {
-  "texpatch: \"art/{file}\" isn't a .ppm or .pam file, so its texture would be removed. "
+  "texpatch: skipping art/{file} would remove its texture. "
     + "Convert the file, or take it out if the removal is meant\n"
 }
 
