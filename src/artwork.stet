@@ -33,8 +33,27 @@ pub spec fn found_no_link() -> Bool {
 fn list_sources(folder: io.Folder, previous: Build) -> List<Source> {
   claim if succeeds { found_no_link() }
 
+  // Any file with an old texture's name, whatever its format, keeps that texture in the release.
+  claim if succeeds {
+    any io.Folder.walk returned entries {
+      every entry in entries {
+        name = cut_extension(entry.name).0
+        if is_visible_file(entry) and previous.find_name(name) is not none {
+          has_name(result, name)
+        }
+      }
+    }
+  }
+
   var sources = List<Source>(), skipped = List<Text>()
-  for entry in folder.walk(enter: below => not is_hidden(below)) {
+  entries = folder.walk(enter: below => not is_hidden(below))
+  for i, entry in entries {
+    invariant every done in entries[..i] {
+      if is_visible_file(done) {
+        has_name(sources, cut_extension(done.name).0) or skipped.has(done.name)
+      }
+    }
+
     if entry.stat.kind is :folder or is_hidden(entry.name) { continue }
 
     // A link may stand for any number of textures, which a patch would remove if it were skipped.
@@ -52,12 +71,19 @@ fn list_sources(folder: io.Folder, previous: Build) -> List<Source> {
   }
 
   names = Set.of(sources.map(source => source.name))
-  for file in skipped.sorted() {
+  stranded = skipped.filter(file => {
     (name, _) = cut_extension(file)
-    if previous.find_name(name) is not none and not names.has(name) {
-      advice: LogLine = "Convert the file, or take it out if the removal is meant"
-      fail error.other("skipping {folder.name_of(file)} would remove its texture. {advice}")
-    }
+    previous.find_name(name) is not none and not names.has(name)
+  })
+
+  if stranded.min() is some(file) {
+    advice: LogLine = "Convert the file, or take it out if the removal is meant"
+    fail error.other("skipping {folder.name_of(file)} would remove its texture. {advice}")
+  }
+
+  prove every entry in entries {
+    name = cut_extension(entry.name).0
+    if is_visible_file(entry) and previous.find_name(name) is not none { has_name(sources, name) }
   }
 
   // A mistyped folder would otherwise make a patch that removes every texture.
@@ -71,6 +97,14 @@ fn list_sources(folder: io.Folder, previous: Build) -> List<Source> {
   }
 
   sources
+}
+
+spec fn is_visible_file(entry: io.Entry) -> Bool {
+  entry.stat.kind is not :folder and not is_hidden(entry.name)
+}
+
+spec fn has_name(sources: [Source], name: Str) -> Bool {
+  any source in sources { source.name == name }
 }
 
 // A dot in a folder's name doesn't begin an extension.
