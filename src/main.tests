@@ -1124,3 +1124,16 @@ test "a skipped file beside its texture's picture only gets a warning" with scen
     }
   })
 }
+
+// ## Updates at the same time
+
+// On the repainted wall, the budgets 73, 83 and 93 give three different builds.
+fn update_to(out: Str, patch_file: Str, budget: Int) -> Text {
+  "update art --old v1 -o {out} --patch {patch_file} --budget {budget} --floor 0"
+}
+
+test "two updates with the same outputs act as if one ran after the other" with scenarios {
+  with_repainted_wall(() => {
+    scenarios.check_concurrent(update_to("v2", "p", 83), update_to("v2", "p", 93))
+  })
+}
