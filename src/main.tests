@@ -1137,3 +1137,70 @@ test "two updates with the same outputs act as if one ran after the other" with 
     scenarios.check_concurrent(update_to("v2", "p", 83), update_to("v2", "p", 93))
   })
 }
+
+// What's at the outputs before the updates start.
+type Leftovers = nothing | build_alone | empty_patch | other_pair | same_pair
+
+fn Leftovers.write(self) {
+  if self is :nothing { return }
+  expect_success(update_to("v2", "p", if self is :same_pair { 83 } else { 73 }))
+  if self is :build_alone { scenarios.remove_file("p") }
+  if self is :empty_patch { write_file("p", "") }
+}
+
+test "two updates act as if one ran after the other, whatever was there and however it's named"
+    with scenarios {
+  set_time_limit(120s)
+  leftovers = each(Leftovers.all)
+  (out, patch_file) = each(("v2", "p"), ("empty/v2", "empty/p"), ("v3", "p3"))
+  with_repainted_wall(() => {
+    make_link("empty/v2", system.any_path("../v2"))
+    make_link("empty/p", system.any_path("../p"))
+    leftovers.write()
+    scenarios.check_concurrent(update_to("v2", "p", 83), update_to(out, patch_file, 93))
+  })
+}
+
+fn expect_matching_pair() {
+  previous = build.read(contents_of("v1"))
+  expect patch.apply(previous, contents_of("p")).bytes() == contents_of("v2")
+}
+
+test "three updates at once all succeed, and leave just a build and its patch" with scenarios {
+  set_time_limit(120s)
+  leftovers = each(Leftovers.all)
+  with_repainted_wall(() => {
+    names = Set.of(all_files().keys() + ["v2", "p"])
+    leftovers.write()
+    sim.set_max_delay(4s)
+    exit_codes = simulate(only: [:slow], () => {
+      runs = [73, 83, 93].map(budget => scenarios.start_command(update_to("v2", "p", budget)))
+      runs.map(started => started.wait_for_exit(10m))
+    })
+
+    expect exit_codes.all(code => code == 0) and Set.of(all_files().keys()) == names
+    expect_matching_pair()
+  })
+}
+
+test "an update that's killed doesn't hold up one that's waiting, or the next" with scenarios {
+  set_time_limit(120s)
+  (leftovers, operation) = (each(Leftovers.nothing, Leftovers.other_pair), each(1..=200))
+  with_repainted_wall(() => {
+    leftovers.write()
+    (_, was_killed) = sim.pause_at_file_operation(
+      operation,
+      1m,
+      () => run_command(update_to("v2", "p", 83)),
+      caller => {
+        next = scenarios.start_command(update_to("v2", "p", 93))
+        _ = next.wait_for_exit(1s)
+        sim.kill(caller)
+        next
+      },
+    )
+
+    if operation == 200 { expect was_killed is none }  // So no operation was left out.
+    if was_killed is some(next) { expect next.wait_for_exit(1s) == 0 }
+  })
+}

@@ -100,3 +100,18 @@ expect_text err 'it needs 12191 bytes'
 expect_exit 0 update_demo --budget 12191 --allow-busy
 awk '/below the floor/ { total += $(NF - 3) } END { print "shipped " total " below" }' out > total
 expect_text total 'shipped 332 below'
+
+# Updates at once all succeed, and leave a build and its patch, whether or not there were any.
+mkdir raced
+race() { "$PROGRAM" update art2 --old v1 --floor 30 --allow-busy "$@" > /dev/null; }
+for round in $(seq 40); do
+  if [ $((round % 2)) = 0 ]; then rm raced/*; fi
+  race --budget 12kB -o raced/v2 --patch raced/p & first=$!
+  race --budget 13kB -o raced/v2 --patch raced/p & second=$!
+  race --budget 14kB -o raced/v3 --patch raced/q
+  wait $first
+  wait $second
+  expect_exit 0 "$PROGRAM" apply v1 raced/p -o patched
+  cmp patched raced/v2
+  [ "$(echo $(ls -A raced))" = 'p q v2 v3' ]
+done
