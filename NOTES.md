@@ -1,6 +1,7 @@
 # Notes
 
 ## Open questions
+- Is the lock worth `may edit anything` in package.stet? Stet has no narrower limit that allows a lock on the patch's folder. Locking the patch's own file would fit the old limits, but a kill could then leave an empty patch where there was none.
 - Should `update` still take `/dev/null` as an output? It used to, and `encode` and `apply` do. The owner's rule refuses an output that's "a device", with no exception, so it's refused.
 
 ## Rules that must always hold
@@ -22,6 +23,7 @@
 16. `--pad 1` changes nothing: not the build, the patch, the report or a refusal.
 17. An update that's refused for a missing folder, or for an output that isn't a plain file, changes no file.
 18. No update removes a texture while the artwork has a skipped file with its name.
+19. After updates that run at once with the same two outputs have all succeeded, the saved patch gives the saved build.
 
 ## Other rules
 - Error counts red, green, blue and alpha equally, even where a pixel is transparent, since games keep other data in alpha. A picture without alpha is opaque, and still counts as four channels. Pixels past a picture's edge don't count.
@@ -43,4 +45,5 @@
 - `decode` compares textures' names exactly. On a disk that ignores case, two that differ only in case share a picture's place, so it may stop at the second, or with `--replace` write it over the first.
 - A build or a patch can't be written to a pipe or to standard output.
 - An output that clashes with an input, or with the other output, is refused before the floor is looked at.
+- An update waits for the lock on its patch's folder for as long as it takes, and says so after 10 s. If the patch is a link, that's the folder it leads to.
 - If `update` is killed while saving, or the disk fails, it may leave the new build with no patch, or have emptied the patch that was there. Running it again finishes the job.

@@ -13,7 +13,7 @@ import ./candidates { Standard }
 import ./patch
 import ./quality { Decibels, Level }
 import ./report
-import ./update { OutOfReach, Survey }
+import ./update { OutOfReach, Release, Survey }
 
 // Encodes game textures so that updates are small.
 type Command =
@@ -141,11 +141,11 @@ fn make_update(art: cli.File, options: UpdateOptions) {
       and saved == made.patch
   }
 
-  claim never uses files except [files.read, save_build, io.save, check_replaceable]
+  claim never uses files except [files.read, save_build, io.save, check_replaceable, lock_folder_of]
 
-  // Neither output is touched until a trial save of each has passed.
-  claim before save_build(_, _) { options.can_be_saved() }
-  claim before io.save(_, _, _) { options.can_be_saved() }
+  // Neither output is touched until a trial save of each has passed, and it's this update's turn.
+  claim before save_build(_, _) { options.is_ready_to_save() }
+  claim before io.save(_, _, _) { options.is_ready_to_save() }
 
   // No release is made from artwork that has a link in it.
   claim before Survey.release(_, _, _) { artwork.found_no_link() }
@@ -179,20 +179,35 @@ fn make_update(art: cli.File, options: UpdateOptions) {
   check_outputs_apart(art, options)
   check_replaceable(options.out)
   check_replaceable(options.patch)
+  save_release(release, options)
+  print_lines(report.of_release(release, previous, max_bytes))
+}
+
+spec fn UpdateOptions.is_ready_to_save(self) -> Bool {
+  check_replaceable(@out) returned _
+    and check_replaceable(@patch) returned _
+    and lock_folder_of(@patch.path()) returned _
+}
+
+fn save_release(release: Release, options: UpdateOptions) {
+  patch_path = options.patch.path()
+  _turn = lock_folder_of(patch_path)
 
   // Whatever fails, a usable patch is never left beside a build that it doesn't give.
-  patch_path = options.patch.path()
   if holds_something_else(patch_path, release.patch) { io.save(patch_path, []) }
   save_build(release.build, options.out)
 
   // Some names can't be seen to clash until one of them is a file, as on a disk that ignores case.
   check_apart(options.patch, options.out)
   io.save(patch_path, release.patch)
-  print_lines(report.of_release(release, previous, max_bytes))
 }
 
-spec fn UpdateOptions.can_be_saved(self) -> Bool {
-  check_replaceable(@out) returned _ and check_replaceable(@patch) returned _
+// Waits for any other update that's saving a patch there. The lock can't be on the file, which may
+// be missing, and which each save replaces.
+fn lock_folder_of(path: Path) -> io.Lock {
+  claim never uses files except [files.read, file_details.with_parent, io.Folder.lock]
+
+  file_details.with_parent(file_details.resolve_link(path), (folder, _) => folder.lock())
 }
 
 fn holds_something_else(path: Path, contents: [u8]) -> Bool {
