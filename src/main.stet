@@ -109,6 +109,7 @@ fn run(command: Command) {
 fn encode(art: cli.File, out: cli.File) {
   // No build is made from artwork that has a link in it.
   claim before save_build(_, _) { artwork.found_no_link() }
+  claim before save_build(_, place) { place.path() == out.path() }
   claim never uses files except [files.read, save_build]
 
   check_apart(out, art)
@@ -126,7 +127,10 @@ fn encode(art: cli.File, out: cli.File) {
 
 fn make_update(art: cli.File, options: UpdateOptions) {
   // Nothing is written unless there's a release that has passed its checks.
-  claim before save_build(saved, _) { last Survey.release returned made and saved == made.build }
+  claim before save_build(saved, place) {
+    last Survey.release returned made and place.path() == options.out.path() and saved == made.build
+  }
+
   claim before io.save(path, saved, _) {
     last Survey.release returned made
       and path == options.patch.path()
@@ -225,6 +229,7 @@ fn check_outputs_apart(art: cli.File, options: UpdateOptions) {
 fn apply(file: cli.File, patch_file: cli.File, out: cli.File) {
   // Nothing is written but a build that has passed the patch's checks.
   claim before save_build(saved, _) { last patch.apply returned made and saved == made }
+  claim before save_build(_, place) { place.path() == out.path() }
   claim never uses files except [files.read, save_build]
 
   check_apart(out, patch_file)
@@ -242,6 +247,7 @@ fn apply(file: cli.File, patch_file: cli.File, out: cli.File) {
 fn decode(file: cli.File, options: DecodeOptions) {
   // Of the calls that it can make, only `save_with` could change what a file holds.
   claim if not options.replace { io.Folder.save_with never called }
+  claim before io.Folder.open_or_create(path) { path == options.out.path() }
   claim never uses files except [
     files.read,
     io.Folder.open_or_create,
@@ -281,6 +287,9 @@ fn load_build(file: cli.File) -> Build {
 }
 
 fn save_build(release: Build, out: cli.File) {
+  claim before io.save_with(path, _, _) { path == out.path() }
+  claim never uses files except [io.save_with]
+
   io.save_with(out.path(), fill: add => release.write(add))
 }
 
