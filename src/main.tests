@@ -687,6 +687,13 @@ test "a sector's size may be from 1 byte to 16MiB" with scenarios {
   })
 }
 
+test "--pad doesn't guess whether 4K is 4,000 or 4,096" with scenarios {
+  with_recolored_wall(() => {
+    outcome = run_update("--budget 1MB --floor 30 --pad {each("4K", "4KB")}")
+    expect (outcome.exit_code, outcome.stdout) == (2, "") and outcome.stderr.contains("--pad")
+  })
+}
+
 // ## Decoding into a folder that has files
 
 fn one_pixel(samples: Str) -> Text {
