@@ -611,7 +611,7 @@ fn with_recolored_wall(scene: fn()) {
 const both_halves = "wall: 0 kept, 2 half, 0 fresh; exact"
 
 test "--pad adds as few zeros as it can to the patch, and none to the build" with scenarios {
-  (sector, size) = each(("1", 93), ("31", 93), ("93", 93), ("92", 184), ("94", 94), ("1kB", 1000))
+  (sector, size) = each(("1", 93), ("31", 93), ("93", 93), ("92", 184), ("94", 94), ("1000", 1000))
   with_recolored_wall(() => {
     expect_update("--budget 1MB --floor 30", [both_halves, "patch: 93 of 1000000 bytes"])
     (plain_build, plain_patch) = (contents_of("v2"), contents_of("v2.patch"))
@@ -691,6 +691,56 @@ test "--pad doesn't guess whether 4K is 4,000 or 4,096" with scenarios {
   with_recolored_wall(() => {
     outcome = run_update("--budget 1MB --floor 30 --pad {each("4K", "4KB")}")
     expect (outcome.exit_code, outcome.stdout) == (2, "") and outcome.stderr.contains("--pad")
+  })
+}
+
+// Units, each with its size in bytes and whether it counts in thousands.
+const units: List<(Text, Int, Bool)> = [
+  ("", 1, false),
+  ("B", 1, false),
+  ("Ki", 1024, false),
+  ("KiB", 1024, false),
+  ("Mi", 1 << 20, false),
+  ("MiB", 1 << 20, false),
+  ("GiB", 1 << 30, false),
+  ("K", 1000, true),
+  ("kB", 1000, true),
+  ("MB", 1_000_000, true),
+  ("G", 1_000_000_000, true),
+  ("TB", 1_000_000_000_000, true),
+  ("PB", 1_000_000_000_000_000, true),
+]
+
+test "--pad takes a size in range unless its unit counts in thousands, and --budget takes any"
+    with scenarios {
+  ((unit, unit_bytes, is_in_thousands), places) = (each(units), each(0, 3, 6, 9, 12))
+  size = "4000e-{places}{each(copy unit, unit.lower_ascii(), unit.upper_ascii())}"
+  bytes = 4000 * unit_bytes / 10.pow(places)
+  if bytes == 0 { return }
+
+  with_recolored_wall(() => {
+    // A budget of 0 is refused with the size of one sector, or of enough for the least patch.
+    outcome = run_update("--budget 0 --floor 0 --pad {size}")
+    if is_in_thousands or bytes > 16 << 20 {
+      expect outcome.exit_code == 2 and outcome.stderr.contains("--pad")
+    } else {
+      expect outcome.exit_code == 3 and outcome.stderr.contains("needs {73.round_up(bytes)} bytes")
+    }
+
+    budgeted = run_update("--budget {size} --floor 0")
+    expect budgeted.stdout.ends_with("of {bytes} bytes\n")
+      or budgeted.stderr.ends_with("the budget is {bytes}\n")
+  })
+}
+
+test "a refusal of --pad suggests only sizes that it takes" with scenarios {
+  with_recolored_wall(() => {
+    message = run_update("--budget 0 --floor 0 --pad {each("4K", "4M", "4m", "lots", "0")}").stderr
+    sizes = message.words().filter(word => word[0].is_digit()).map(word => word.trim_suffix(","))
+    expect message.contains("--pad") and not sizes.is_empty()
+    for size in sizes {
+      expect run_update("--budget 0 --floor 0 --pad {size}").exit_code == 3
+    }
   })
 }
 
