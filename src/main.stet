@@ -43,9 +43,9 @@ data UpdateOptions {
   // players need this version of apply, or a later one
   borrow: Bool,
 
-  // add zeros to bring the patch to a multiple of this size, within the budget;
+  // add zeros to bring the patch to a multiple of a size such as 4KiB, within the budget;
   // players need this version of apply, or a later one
-  pad: SectorSize = ByteCount { bytes: 1 },
+  pad: SectorSize = BinarySize { bytes: 1 },
 }
 
 data DecodeOptions {
@@ -54,7 +54,6 @@ data DecodeOptions {
 }
 
 data ByteCount { bytes: Int }
-type SectorSize = ByteCount where 1 <= it.bytes <= 16 << 20, "must be from 1 byte to 16MiB"
 
 ByteCount is Shown {
   fn text(self) -> Text { "{@bytes}" }
@@ -65,6 +64,24 @@ ByteCount is FromText {
 
   fn read(text: Str) -> ByteCount? {
     ByteCount { bytes: try settings.SizeBase.decimal.parse_size(text) }
+  }
+}
+
+data BinarySize { bytes: Int }
+type SectorSize = BinarySize where 1 <= it.bytes <= 16 << 20, "must be from 1 byte to 16MiB"
+
+BinarySize is Shown {
+  fn text(self) -> Text { "{@bytes}" }
+}
+
+BinarySize is FromText {
+  misfit = "must be a size in bytes, KiB or MiB, such as 512 or 4KiB"
+
+  // Whoever writes 4K may mean 4,000 or 4,096, so a unit that counts in thousands is refused.
+  fn read(text: Str) -> BinarySize? {
+    last = try text.lower_ascii().trim_suffix("b").bytes.last()
+    if last.is_letter() and last != 'i' { return none }
+    BinarySize { bytes: try settings.SizeBase.binary.parse_size(text) }
   }
 }
 
