@@ -1261,3 +1261,47 @@ test "an update that's killed doesn't hold up one that's waiting, or the next" w
     if was_killed is some(next) { expect next.wait_for_exit(1s) == 0 }
   })
 }
+
+// ## Options that are given twice
+
+test "a second floor or budget doesn't silently replace the first" with scenarios {
+  (option, value) = each(("--floor", "3"), ("--budget", "1MB"))
+  with_repainted_wall(() => {
+    expect run_update("--budget 12kB --floor 30 {option} {value}")
+      == refusal("{option} was given twice (see --help)", exit_code: 2)
+  })
+}
+
+test "no command takes a value twice for any option, even the same value" with scenarios {
+  update_line =
+    "update art --old v1 -o out --patch p --budget 1MB --floor 3 --good-enough 9 --pad 1"
+  (command, again, option) = each(
+    ("encode art -o out", "-o out", "--out"),
+    ("encode art -o out", "--out other", "--out"),
+    ("apply v1 v2.patch --out out", "-oother", "--out"),
+    ("decode v1 -o out", "--out=out", "--out"),
+    (update_line, "--old v1", "--old"),
+    (update_line, "--out other", "--out"),
+    (update_line, "--patch p", "--patch"),
+    (update_line, "--budget=1MB", "--budget"),
+    (update_line, "--floor 3", "--floor"),
+    (update_line, "--good-enough 45", "--good-enough"),
+    (update_line, "--pad 1", "--pad"),
+  )
+
+  with_earlier_update(() => {
+    had = all_files()
+    expect run_command("{command} {again}")
+      == refusal("{option} was given twice (see --help)", exit_code: 2)
+    expect all_files() == had
+    expect_success(command)
+  })
+}
+
+test "an option that takes no value may be given twice" with scenarios {
+  with_repainted_wall(() => {
+    flags = "--borrow --allow-busy"
+    expect run_update("--budget 1MB --floor 30 {flags} {flags}").exit_code == 0
+    expect_success("decode v2 -o seen --replace --replace")
+  })
+}
