@@ -102,7 +102,7 @@ UpdateOptions is cli.Cli {
 }
 
 fn main() -> u8 {
-  command = cli.read<Command>("texpatch") catch e { return cli.report(e) }
+  command = cli.read<Command>("texpatch", reject_repeats: true) catch e { return cli.report(e) }
   run(command) catch e {
     if e is NoRelease(refusal) {
       return io.report(refusal.exit_code, "texpatch: {system.unquoted_line(refusal.message)}")
