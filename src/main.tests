@@ -1305,3 +1305,40 @@ test "an option that takes no value may be given twice" with scenarios {
     expect_success("decode v2 -o seen --replace --replace")
   })
 }
+
+// ## Slips, one after another
+
+test "a release survives one slip after another" with scenarios {
+  scenarios.run(main, autostart: false, () => {
+    for (folder, sky) in [("art1", "m"), ("art2", "m"), ("art3", "0"), ("png", "m")] {
+      write_file("{folder}/sky.ppm", grays([sky]))
+    }
+
+    for folder in ["art1", "art3"] { write_file("{folder}/wall.ppm", grays(["AA"])) }
+    write_file("art2/wall.ppm", "P6 8 4 255\n{"xyz".repeat(32)}")
+    write_file("art2/wall.psd", "layers")
+    write_file("png/wall.png", "not a picture that it reads")
+    expect run_command("encode art1 -o v1") == CommandResult { stdout: "sky: exact\nwall: exact\n" }
+
+    terms = "--old v1 --budget 1MB --floor 30"
+    expect run_command("update art2 {terms} -o v2 --patch p") == CommandResult {
+      stdout: "sky: 1 kept, 0 half, 0 fresh; exact\n{both_halves}\npatch: 93 of 1000000 bytes\n",
+      stderr: "texpatch: skipped art2/wall.psd, which isn't a .ppm or .pam file\n",
+    }
+
+    had = all_files()
+    for (slip, exit_code, named) in [
+      ("art3 -o nodir/v3 --patch p", 1, "nodir/v3"),
+      ("art3 -o v2 --patch nodir/p", 1, "nodir/p"),
+      ("png -o v4 --patch p4", 1, "wall.png"),
+      ("art3 -o v5 --patch p5 --pad 4K", 2, "--pad"),
+      ("art3 -o v6 --patch p6 --floor 3", 2, "--floor"),
+    ] {
+      outcome = run_command("update {terms} {slip}")
+      expect (outcome.exit_code, outcome.stdout) == (exit_code, "")
+      expect outcome.stderr.contains(named) and all_files() == had
+    }
+
+    expect run_command("apply v2 p -o got") == CommandResult {}
+  })
+}
