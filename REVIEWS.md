@@ -1,5 +1,7 @@
 # Reviews
 
+The owner has decided points 1 to 15. Points 1, 2, 4, 13 and 14 are mended, and the rest stand, with their limits in README.md.
+
 ## 2027-01-08, of 90adfa8, after `--pad`
 **No bug found.**
 
@@ -34,7 +36,7 @@ What I tried, on a release build:
 - Artwork that changes during a run, a pipe named like a picture, decoding into the artwork, one artwork folder inside another, and repeated options.
 
 ### For the owner to decide
-Points 1 to 7 are still open. README.md or NOTES.md names the rules behind 8 to 12.
+README.md or NOTES.md names the rules behind 8 to 12.
 
 8. **A picture that's missing for a moment is removed from the game.** While another program kept deleting and rewriting one of 1,000 pictures, as a checkout does, 4 of 300 updates exited 0 without it. The only sign is a `removed` line in the report. Giving a subfolder in place of the artwork folder also removes textures and exits 0, and no option says whether removals are expected.
 9. **Colors under transparent pixels can spoil the visible ones.** In a block with four opaque pixels of 200,150,100, and pure red, green and blue under the other twelve, the first opaque pixel decodes as 229,92,35 with an alpha of 133. `encode` has no floor, so it reports 9.5 dB and exits 0.

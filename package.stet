@@ -2,7 +2,7 @@ stet 55 sha384:26ddffcae810c9e652173bd82c143449b901fbec22662ef3d37be99e9c436ea6b
 
 // All that this program may access. If its code needs more, stet check says what to add.
 limits src/main.stet
-  // `update` locks the folder that its patch is in, which counts as editing it, and no limit can name
-  // the folder above an option's file. The claims in src/main.stet say where each command writes.
+  // `update` locks the folder that its patch is in, which counts as editing it, and no limit can
+  // name the folder above an option's file. Claims in src/main.stet say where each command writes.
   may edit anything
   nobody may use system.any_path
