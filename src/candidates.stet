@@ -160,7 +160,7 @@ pub spec fn Standard.is_busy(self, artwork: Tile, previous: Block?) -> Bool {
   least_error(artwork, previous) > @floor.limit(artwork.pixel_count())
 }
 
-// Whether a release may have this block, by rules 3, 5, 7 and 13 of NOTES.md.
+// Whether a release may have this block, by rules 3 and 6 of NOTES.md.
 pub spec fn Standard.allows(
   self,
   artwork: Tile,
