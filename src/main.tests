@@ -1342,3 +1342,70 @@ test "a release survives one slip after another" with scenarios {
     expect run_command("apply v2 p -o got") == CommandResult {}
   })
 }
+
+// ## A session, from first build to last
+
+fn flat(gray: Str) -> Text { "P6 4 4 255\n{gray.repeat(48)}" }
+
+test "one old build serves several updates, each on its own terms" with scenarios {
+  scenarios.run(main, autostart: false, () => {
+    write_file("old/a.ppm", flat("A"))
+    write_file("old/ui/b.PPM", "P6 # by hand\n4 4\n255\n{"A".repeat(48)}")
+    write_file("old/.draft.ppm", "not a picture")
+    expect run_command("encode old -o v1") == CommandResult { stdout: "a: exact\nui/b: exact\n" }
+
+    write_file("new/a.ppm", flat("B"))
+    write_file("new/ui/b.ppm", flat("F"))
+    (start, sent) = ("update new --old v1 --floor 30", "0 kept, 1 half, 0 fresh; exact")
+    one_sent = "a: 1 kept, 0 half, 0 fresh; 49.3 dB, worst block 49.3 dB at 0,0\nui/b: {sent}\n"
+    expect run_command("{start} -o v2 --patch p2 --budget 1KiB")
+      == CommandResult { stdout: "{one_sent}patch: 83 of 1024 bytes\n" }
+    expect run_command("{start} -o v3 --patch p3 --budget 93 --good-enough 50")
+      == CommandResult { stdout: "a: {sent}\nui/b: {sent}\npatch: 93 of 93 bytes\n" }
+    expect run_command("{start} -o v4 --patch p4 --budget 92 --good-enough 50")
+      == CommandResult { stdout: "{one_sent}patch: 83 of 92 bytes\n" }
+
+    expect run_command("apply v3 p2 -o got") == refusal("p2 wasn't made for the build in v3")
+    expect run_command("{start} -o v1 --patch p5 --budget 1kB")
+      == refusal("writing v1 would change v1")
+
+    write_file("resized/a.ppm", "P6 5 1 255\n{"A".repeat(15)}")
+    write_file("resized/c.ppm", "P6 1 1 255\nzzz")
+    expect run_command("update resized --old v1 -o v6 --patch p6 --budget 1kB --floor 30")
+      == CommandResult {
+        stdout: "a: new; exact\nc: new; exact\nui/b: removed\npatch: 141 of 1000 bytes\n",
+      }
+  })
+}
+
+test "a .ppm and a .pam with one name are refused" with scenarios {
+  scenarios.run(main, autostart: false, () => {
+    write_file("art/a.ppm", "P6 1 1 255\nAAA")
+    write_file("art/a.pam", "P7\nWIDTH 1\nHEIGHT 1\nDEPTH 3\nMAXVAL 255\nTUPLTYPE RGB\nENDHDR\nAAA")
+    expect run_command("encode art -o v1")
+      == refusal("\"a.pam\" and a.ppm would be the same texture")
+  })
+}
+
+test "an output that's linked to an input while the update runs is still refused" with scenarios {
+  operation = each(1..=80)
+  with_repainted_wall(() => {
+    previous = contents_of("v1")
+    (outcome, _) = sim.pause_at_file_operation(
+      operation,
+      1m,
+      () => run_update("--budget 1kB --floor 30"),
+      _ => {
+        if read_file_bytes("v2") is none { make_link("v2", "v1") }
+        write_file("art/late.txt", "")
+      },
+    )
+
+    // The warning shows that the link came after the first check, and before the artwork was
+    // listed.
+    if outcome.stderr.contains("late.txt") {
+      expect outcome.exit_code == 1 and outcome.stderr.ends_with("writing v2 would change v1\n")
+      expect contents_of("v1") == previous
+    }
+  })
+}
