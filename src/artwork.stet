@@ -6,20 +6,20 @@ import ./build { Build, Texture }
 import ./netpbm
 import ./picture { Picture }
 
-data Source { name: Text, file: Text }
+data PictureFile { name: Text, path: Text }
 
 // Calls `visit` with each texture's name and picture, in the order of their names. Only one picture
 // is in memory at a time. It first refuses artwork in which one of `previous`'s textures has only a
 // file in another format.
 pub fn each_picture(path: Path, previous: Build, visit: fn(Str, Picture)) {
   folder = io.Folder.open_to_read(path)
-  for source in list_sources(folder, previous) {
-    contents = folder.read(source.file)
+  for file in list_pictures(folder, previous) {
+    contents = folder.read(file.path)
     found = netpbm.read(contents) catch e {
-      fail error.other("{folder.name_of(source.file)}: {system.unquoted_line(e.message)}")
+      fail error.other("{folder.name_of(file.path)}: {system.unquoted_line(e.message)}")
     }
 
-    visit(source.name, found)
+    visit(file.name, found)
   }
 }
 
@@ -30,7 +30,7 @@ pub spec fn found_no_link() -> Bool {
   }
 }
 
-fn list_sources(folder: io.Folder, previous: Build) -> List<Source> {
+fn list_pictures(folder: io.Folder, previous: Build) -> List<PictureFile> {
   claim if succeeds { found_no_link() }
 
   // Any file with an old texture's name, whatever its format, keeps that texture in the release.
@@ -45,12 +45,12 @@ fn list_sources(folder: io.Folder, previous: Build) -> List<Source> {
     }
   }
 
-  var sources = List<Source>(), skipped = List<Text>()
+  var pictures = List<PictureFile>(), skipped = List<Text>()
   entries = folder.walk(enter: below => not is_hidden(below))
   for i, entry in entries {
     invariant every done in entries[..i] {
       if is_visible_file(done) {
-        has_name(sources, cut_extension(done.name).0) or skipped.has(done.name)
+        has_name(pictures, cut_extension(done.name).0) or skipped.has(done.name)
       }
     }
 
@@ -63,14 +63,14 @@ fn list_sources(folder: io.Folder, previous: Build) -> List<Source> {
 
     (name, extension) = cut_extension(entry.name)
     if extension?.lower_ascii() is some("ppm" | "pam") {
-      sources.push(Source { name, file: entry.name })
+      pictures.push(PictureFile { name, path: entry.name })
     } else {
       Log.line("texpatch: skipped {folder.name_of(entry.name)}, which isn't a .ppm or .pam file")
       skipped.push(entry.name)
     }
   }
 
-  names = Set.of(sources.map(source => source.name))
+  names = Set.of(pictures.map(file => file.name))
   stranded = skipped.filter(file => {
     (name, _) = cut_extension(file)
     previous.find_name(name) is not none and not names.has(name)
@@ -83,28 +83,28 @@ fn list_sources(folder: io.Folder, previous: Build) -> List<Source> {
 
   prove every entry in entries {
     name = cut_extension(entry.name).0
-    if is_visible_file(entry) and previous.find_name(name) is not none { has_name(sources, name) }
+    if is_visible_file(entry) and previous.find_name(name) is not none { has_name(pictures, name) }
   }
 
   // A mistyped folder would otherwise make a patch that removes every texture.
-  if sources.is_empty() { fail error.other("{folder.name} has no .ppm or .pam files") }
+  if pictures.is_empty() { fail error.other("{folder.name} has no .ppm or .pam files") }
 
-  sources.sort_by(source => source.name[..])
-  for i in 1..sources.size {
-    if sources[i - 1].name == sources[i].name {
-      fail error.other("{sources[i - 1].file} and {sources[i].file} would be the same texture")
+  pictures.sort_by(file => file.name[..])
+  for i in 1..pictures.size {
+    if pictures[i - 1].name == pictures[i].name {
+      fail error.other("{pictures[i - 1].path} and {pictures[i].path} would be the same texture")
     }
   }
 
-  sources
+  pictures
 }
 
 spec fn is_visible_file(entry: io.Entry) -> Bool {
   entry.stat.kind is not :folder and not is_hidden(entry.name)
 }
 
-spec fn has_name(sources: [Source], name: Str) -> Bool {
-  any source in sources { source.name == name }
+spec fn has_name(pictures: [PictureFile], name: Str) -> Bool {
+  any file in pictures { file.name == name }
 }
 
 // A dot in a folder's name doesn't begin an extension.

@@ -33,17 +33,17 @@ pub fn read(previous: Build, lender: Size, edit next: Build, edit input: Cursor)
   require lender < previous.textures.size
 
   claim if succeeds { next.textures.size == old next.textures.size + 1 }
-  claim every whole: Build {
-    if (old next).is_start_of(whole)
-        and whole.textures.get(old next.textures.size) is some(texture)
-        and has_lent_blocks(previous, lender, texture.dimensions, whole.blocks_of(texture))
+  claim every complete: Build {
+    if (old next).is_start_of(complete)
+        and complete.textures.get(old next.textures.size) is some(texture)
+        and has_lent_blocks(previous, lender, texture.dimensions, complete.blocks_of(texture))
         and (old input.rest).starts_with(
-          bytes_of(previous, lender, texture, whole.blocks_of(texture))
+          bytes_of(previous, lender, texture, complete.blocks_of(texture))
         ) {
       succeeds
-        and next.is_start_of(whole)
+        and next.is_start_of(complete)
         and old input.rest
-          == bytes_of(previous, lender, texture, whole.blocks_of(texture)) + input.rest
+          == bytes_of(previous, lender, texture, complete.blocks_of(texture)) + input.rest
     }
   }
 

@@ -6,11 +6,11 @@ import ./tile { SquaredError }
 pub table Choice | price: Size {
   keep           | 0
   half           | edits.half_price
-  whole          | edits.whole_price
+  fresh          | edits.fresh_price
 }
 
 // One block's error after each choice, and the most error that it may ship with.
-pub data Offer { keep: SquaredError, half: SquaredError, whole: SquaredError, limit: SquaredError }
+pub data Offer { keep: SquaredError, half: SquaredError, fresh: SquaredError, limit: SquaredError }
 
 // `needed` is the smallest budget that would do.
 pub data OverBudget { needed: Int }
@@ -25,11 +25,11 @@ pub fn Offer.error(self, choice: Choice) -> SquaredError {
   match choice {
     :keep => @keep
     :half => @half
-    :whole => @whole
+    :fresh => @fresh
   }
 }
 
-pub fn Offer.least_error(self) -> SquaredError { min(@keep, min(@half, @whole)) }
+pub fn Offer.least_error(self) -> SquaredError { min(@keep, min(@half, @fresh)) }
 
 pub fn Offer.is_reachable(self) -> Bool { @least_error() <= @limit }
 
@@ -90,7 +90,7 @@ pub spec fn Offer.is_good(self, choice: Choice) -> Bool {
 }
 
 fn cheapest_choice(offer: Offer) -> Choice {
-  if offer.keep <= offer.limit { :keep } else if offer.half <= offer.limit { :half } else { :whole }
+  if offer.keep <= offer.limit { :keep } else if offer.half <= offer.limit { :half } else { :fresh }
 }
 
 // Buys each upgrade that helps and still fits. A bad ranking could only waste the spare bytes.
@@ -125,17 +125,17 @@ fn ranked_upgrades(offers: [Offer], choices: [Choice]) -> List<Upgrade> {
   var upgrades = List<Upgrade>()
   for position, offer in offers {
     half_gain = gain(offer, choices[position], :half)
-    var whole_gain = gain(offer, choices[position], :whole)
+    var fresh_gain = gain(offer, choices[position], :fresh)
 
-    // If the half is bought first, the whole block is only worth what it adds to that.
-    if half_gain > 0 and half_gain >= whole_gain { whole_gain = gain(offer, :half, :whole) }
+    // If the half is bought first, the fresh block is only worth what it adds to that.
+    if half_gain > 0 and half_gain >= fresh_gain { fresh_gain = gain(offer, :half, :fresh) }
 
     if half_gain > 0 {
       upgrades.push(Upgrade { position, gain: half_gain, choice: :half })
     }
 
-    if whole_gain > 0 {
-      upgrades.push(Upgrade { position, gain: whole_gain, choice: :whole })
+    if fresh_gain > 0 {
+      upgrades.push(Upgrade { position, gain: fresh_gain, choice: :fresh })
     }
   }
 

@@ -1,5 +1,5 @@
-fn optional(keep: SquaredError, half: SquaredError, whole: SquaredError) -> Offer {
-  Offer { keep, half, whole, limit: tile.max_error }
+fn optional(keep: SquaredError, half: SquaredError, fresh: SquaredError) -> Offer {
+  Offer { keep, half, fresh, limit: tile.max_error }
 }
 
 test "gains are exact" {
@@ -11,14 +11,14 @@ test "the budget goes where error falls most for each byte" {
   offers = [optional(100, 90, 0), optional(900, 100, 90), optional(50, 50, 50)]
   expect choose(offers, 9) == [:keep, :keep, :keep]
   expect choose(offers, 10) == [:keep, :half, :keep]
-  expect choose(offers, 27) == [:keep, :whole, :keep]
-  expect choose(offers, 28) == [:whole, :half, :keep]
-  expect choose(offers, each(36, Int.max_value())) == [:whole, :whole, :keep]
+  expect choose(offers, 27) == [:keep, :fresh, :keep]
+  expect choose(offers, 28) == [:fresh, :half, :keep]
+  expect choose(offers, each(36, Int.max_value())) == [:fresh, :fresh, :keep]
 }
 
 test "the floor comes before a better bargain" {
-  offers = [optional(9000, 0, 0), Offer { keep: 11, half: 11, whole: 10, limit: 10 }]
-  expect choose(offers, 18) == [:keep, :whole]
+  offers = [optional(9000, 0, 0), Offer { keep: 11, half: 11, fresh: 10, limit: 10 }]
+  expect choose(offers, 18) == [:keep, :fresh]
   expect choose(offers, 17) fails OverBudget { needed: 18 }
 }
 
@@ -38,7 +38,7 @@ data Outcome { price: Int, error: Int }
 fn every_outcome(offers: [Offer]) -> List<Outcome> {
   var outcomes: List<Outcome> = [Outcome { price: 0, error: 0 }]
   for offer in offers {
-    options = [(0, offer.keep), (10, offer.half), (18, offer.whole)]
+    options = [(0, offer.keep), (10, offer.half), (18, offer.fresh)]
     allowed = options.filter(((_, error)) => error <= offer.limit)
     outcomes = outcomes.flat_map(so_far => allowed.map(((price, error)) => {
       Outcome { price: so_far.price + price, error: so_far.error + error }
@@ -51,8 +51,8 @@ fn every_outcome(offers: [Offer]) -> List<Outcome> {
 type SmallBudget = Int where 0 <= it <= 100
 
 test "a plan is compared with every other" (errors: [(u8, u8, u8, u8); 5], budget: SmallBudget) {
-  offers = errors.map(((keep, half, whole, slack)) => {
-    Offer { keep, half, whole, limit: u32(min(keep, min(half, whole))) + slack }
+  offers = errors.map(((keep, half, fresh, slack)) => {
+    Offer { keep, half, fresh, limit: u32(min(keep, min(half, fresh))) + slack }
   })
 
   outcomes = every_outcome(offers)
@@ -68,7 +68,7 @@ test "a plan is compared with every other" (errors: [(u8, u8, u8, u8); 5], budge
     found.error += offers[position].error(choice)
   }
 
-  // Only the last few bytes, which can't buy a whole block, might have been spent better.
+  // Only the last few bytes, which can't buy a fresh block, might have been spent better.
   expect found.price <= budget and outcomes.has(found)
   expect outcomes.all(other => other.price > budget - 17 or other.error >= found.error)
 }

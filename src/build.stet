@@ -216,13 +216,13 @@ pub fn read(file: [u8]) -> Build fails Damaged {
 // Adds the texture that comes next in the input.
 pub fn Build.read_texture(edit self, edit input: Cursor) fails Damaged | cursor.Error {
   claim if succeeds { @textures.size == old @textures.size + 1 }
-  claim every whole: Build {
-    if (old self).is_start_of(whole)
-        and whole.textures.get(old @textures.size) is some(texture)
-        and (old input.rest).starts_with(whole.texture_bytes(texture)) {
+  claim every complete: Build {
+    if (old self).is_start_of(complete)
+        and complete.textures.get(old @textures.size) is some(texture)
+        and (old input.rest).starts_with(complete.texture_bytes(texture)) {
       succeeds
-        and @is_start_of(whole)
-        and old input.rest == whole.texture_bytes(texture) + input.rest
+        and @is_start_of(complete)
+        and old input.rest == complete.texture_bytes(texture) + input.rest
     }
   }
 
@@ -299,6 +299,6 @@ spec fn blocks_bytes(blocks: [Block]) -> List<u8> {
 }
 
 // Whether this has the first of the other's textures, and their blocks.
-pub spec fn Build.is_start_of(self, whole: Build) -> Bool {
-  @textures.is_prefix_of(whole.textures) and @blocks.is_prefix_of(whole.blocks)
+pub spec fn Build.is_start_of(self, complete: Build) -> Bool {
+  @textures.is_prefix_of(complete.textures) and @blocks.is_prefix_of(complete.blocks)
 }

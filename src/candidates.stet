@@ -17,17 +17,17 @@ pub fn Standard.new(floor: Decibels, good_enough: Decibels, allows_busy: Bool = 
 // encoding, and not from the old block, so it can't grow from one release to the next.
 fn Standard.allow_for_busy(self, offer: Offer) -> Offer {
   if offer.is_reachable() or not @allows_busy { return offer }
-  Offer { ..offer, limit: min(offer.whole + offer.whole / 4, tile.max_error) }
+  Offer { ..offer, limit: min(offer.fresh + offer.fresh / 4, tile.max_error) }
 }
 
 // `offer` has the error of each of these blocks, and of the one that they would replace.
-pub data Candidates { offer: Offer, half: Block, whole: Block }
+pub data Candidates { offer: Offer, half: Block, fresh: Block }
 
 // For a block that players already have.
 pub fn for_old_block(artwork: Tile, previous: Block, standard: Standard) -> Candidates {
   claim result.offer.keep == artwork.error_of(previous)
   claim result.offer.half == artwork.error_of(result.half)
-  claim result.offer.whole == artwork.error_of(result.whole)
+  claim result.offer.fresh == artwork.error_of(result.fresh)
   claim result.half.colors == previous.colors or result.half.indexes == previous.indexes
   claim standard.allows_busy or result.offer.limit == standard.floor.limit(artwork.pixel_count())
   claim is_held_to(standard, result.offer, artwork, best_error(artwork, previous))
@@ -38,24 +38,24 @@ pub fn for_old_block(artwork: Tile, previous: Block, standard: Standard) -> Cand
   floor = standard.floor.limit(pixels)
   if kept.error <= min(standard.good_enough.limit(pixels), floor) { return settled(kept, floor) }
 
-  whole = fit.afresh(artwork)
+  fresh = fit.afresh(artwork)
   var half =
     better(fit.new_colors(artwork, previous.indexes), fit.new_indexes(artwork, previous.colors))
 
   // A fresh block that shares a half with the old one only costs the other half.
-  if whole.block.colors == previous.colors or whole.block.indexes == previous.indexes {
-    half = better(half, whole)
+  if fresh.block.colors == previous.colors or fresh.block.indexes == previous.indexes {
+    half = better(half, fresh)
   }
 
-  offer = Offer { keep: kept.error, half: half.error, whole: whole.error, limit: floor }
-  Candidates { offer: standard.allow_for_busy(offer), half: half.block, whole: whole.block }
+  offer = Offer { keep: kept.error, half: half.error, fresh: fresh.error, limit: floor }
+  Candidates { offer: standard.allow_for_busy(offer), half: half.block, fresh: fresh.block }
 }
 
 // For a block of a new texture, which the patch's layout carries whatever the budget.
 pub fn for_new_block(artwork: Tile, standard: Standard) -> Candidates {
-  claim result.offer.keep == artwork.error_of(result.whole)
+  claim result.offer.keep == artwork.error_of(result.fresh)
   claim is_held_to(standard, result.offer, artwork, fit.afresh(artwork).error)
-  claim standard.is_true_offer(artwork, none, result.whole, result, is_whole: false)
+  claim standard.is_true_offer(artwork, none, result.fresh, result, is_whole: false)
 
   found = settled(fit.afresh(artwork), standard.floor.limit(artwork.pixel_count()))
   Candidates { ..found, offer: standard.allow_for_busy(found.offer) }
@@ -72,9 +72,9 @@ pub fn for_borrower(artwork: Tile, lent: Block?, standard: Standard) -> Borrowed
   claim standard.is_best(artwork, lent, result.best)
 
   kept = lent else {
-    fresh = for_new_block(artwork, standard)
-    best = Fit { block: fresh.whole, error: fresh.offer.whole }
-    return Borrowed { kept: fresh.whole, found: fresh, best }
+    found = for_new_block(artwork, standard)
+    best = Fit { block: found.fresh, error: found.offer.fresh }
+    return Borrowed { kept: found.fresh, found, best }
   }
 
   // `found` has no fresh encoding if the lent block is good enough.
@@ -89,9 +89,9 @@ pub fn Borrowed.if_whole(self) -> Candidates { settled(@best, @found.offer.limit
 // Offers nothing that's worth paying for.
 fn settled(only: Fit, limit: SquaredError) -> Candidates {
   Candidates {
-    offer: Offer { keep: only.error, half: only.error, whole: only.error, limit },
+    offer: Offer { keep: only.error, half: only.error, fresh: only.error, limit },
     half: only.block,
-    whole: only.block,
+    fresh: only.block,
   }
 }
 
@@ -133,7 +133,7 @@ pub spec fn Standard.is_true_offer(
   offer = found.offer
   offer.keep == artwork.error_of(kept)
     and offer.half == artwork.error_of(found.half)
-    and offer.whole == artwork.error_of(found.whole)
+    and offer.fresh == artwork.error_of(found.fresh)
     and (found.half.colors == kept.colors or found.half.indexes == kept.indexes)
     and (if is_whole {
       offer.keep <= fit.afresh(artwork).error
@@ -211,7 +211,7 @@ pub spec fn Candidates.chosen(self, kept: Block, choice: Choice) -> Block {
   match choice {
     :keep => kept
     :half => @half
-    :whole => @whole
+    :fresh => @fresh
   }
 }
 

@@ -24,13 +24,13 @@ test "an offer has its candidates' true errors" (channels: [Row; channel_count],
   found = for_old_block(artwork, previous, Standard(10.0, 20.0))
   expect found.offer.keep == artwork.error_of(previous)
   expect found.offer.half == artwork.error_of(found.half)
-  expect found.offer.whole == artwork.error_of(found.whole)
+  expect found.offer.fresh == artwork.error_of(found.fresh)
   expect found.half.colors == previous.colors or found.half.indexes == previous.indexes
 }
 
 // The limit of a block with these errors, when the floor is at an error of 416.
-fn limit_of(allows_busy: Bool, keep: SquaredError, half: SquaredError, whole: SquaredError) -> Int {
-  Standard(40.0, 50.0, allows_busy).allow_for_busy(Offer { keep, half, whole, limit: 416 }).limit
+fn limit_of(allows_busy: Bool, keep: SquaredError, half: SquaredError, fresh: SquaredError) -> Int {
+  Standard(40.0, 50.0, allows_busy).allow_for_busy(Offer { keep, half, fresh, limit: 416 }).limit
 }
 
 test "only a busy block gets an allowance, and only if that's asked for" {

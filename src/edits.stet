@@ -17,7 +17,7 @@ const tag_size = 2
 const end_of_page = 0
 
 pub const half_price = tag_size + block.encoded_size / 2
-pub const whole_price = tag_size + block.encoded_size
+pub const fresh_price = tag_size + block.encoded_size
 
 // Returns the bytes that are written for this many blocks if none of them differs.
 pub fn overhead(block_count: Size) -> Size { tag_size * block_count.ceil_div(page_blocks) }

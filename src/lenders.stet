@@ -1,5 +1,4 @@
-// Finds the old texture that a moved, copied or resized one borrows from. README.md calls that its
-// source.
+// Finds the old texture that a moved, copied or resized one borrows from, which is its lender.
 //
 // Measuring thousands of textures against thousands would take minutes. So they're measured a band
 // of blocks at a time, and each drops out once it has more error than another has in all. The

@@ -131,10 +131,10 @@ fn encode(art: cli.File, out: cli.File) {
 
   check_apart(out, art)
   var release = Build.new(), lines = List<Text>()
-  artwork.each_picture(art.path(), previous: Build.new(), (name, source) => {
-    fits = source.encode()
-    release.add(name, source.dimensions, fits.map(fresh => fresh.block))
-    summary = quality.summarize(source.dimensions, position => fits[position].error)
+  artwork.each_picture(art.path(), previous: Build.new(), (name, picture) => {
+    fits = picture.encode()
+    release.add(name, picture.dimensions, fits.map(fresh => fresh.block))
+    summary = quality.summarize(picture.dimensions, position => fits[position].error)
     lines.push("{name}: {summary.text()}")
   })
 
@@ -154,7 +154,7 @@ fn make_update(art: cli.File, options: UpdateOptions) {
       and (saved == made.patch or saved.is_empty())
   }
 
-  // An update that succeeds has saved that release's whole patch, where it was asked to.
+  // An update that succeeds has saved that release's complete patch, where it was asked to.
   claim if succeeds {
     last Survey.release returned made
       and last io.save(path, saved, _) returned _
@@ -186,7 +186,7 @@ fn make_update(art: cli.File, options: UpdateOptions) {
   (previous, max_bytes) = (load_build(options.previous), options.budget.bytes)
   standard = Standard(options.floor, options.good_enough, options.allow_busy)
   var survey = Survey(previous, standard, options.borrow)
-  artwork.each_picture(art.path(), previous, (name, source) => survey.add(name, source))
+  artwork.each_picture(art.path(), previous, (name, picture) => survey.add(name, picture))
   release = survey.release(max_bytes, options.pad.bytes) catch e {
     fail match e {
       OverBudget(over) => NoRelease {
@@ -242,7 +242,7 @@ fn check_outputs_apart(art: cli.File, options: UpdateOptions) {
   }
 }
 
-// The output may be the old build itself, which is then replaced whole or not at all.
+// The output may be the old build itself, which is then replaced completely or not at all.
 fn apply(file: cli.File, patch_file: cli.File, out: cli.File) {
   // Nothing is written but a build that has passed the patch's checks.
   claim before save_build(saved, _) { last patch.apply returned made and saved == made }

@@ -82,7 +82,7 @@ test "a texture's name can't lead out of the folder" with scenarios {
   })
 }
 
-test "whatever fails, a build is saved whole or not at all" with scenarios {
+test "whatever fails, a build is saved completely or not at all" with scenarios {
   with_artwork(() => check_all_or_nothing("encode art -o v1"))
 }
 
@@ -381,7 +381,7 @@ test "however its outputs are named, an update saves both unless they clash, and
   })
 }
 
-test "an update that's interrupted leaves a whole patch or none, and can be run again"
+test "an update that's interrupted leaves a complete patch or none, and can be run again"
     with scenarios {
   with_repainted_wall(() => {
     check_all_or_nothing(
@@ -472,7 +472,7 @@ test "a texture that was moved borrows, but only with --borrow" with scenarios {
   })
 }
 
-test "a copy borrows from its source as it was, even if that changes too" with scenarios {
+test "a copy borrows from its lender as it was, even if that changes too" with scenarios {
   with_lenders(["b", "c", "t"], () => {
     write_file("art/a.ppm", grays(["mm"]))
     write_file("art/a2.ppm", grays(["AA"]))
@@ -507,7 +507,7 @@ test "a texture that was resized borrows the blocks at the same x and y" with sc
 const checkered = "P6 8 4 255\n000ppp000pppppp000ppp000ppp000ppp000000ppp000ppp"
   + "000000pppppppppppp000000pppppp000000000000pppppp"
 
-test "a texture is new if it's unlike its source, or has none" with scenarios {
+test "a texture is new if it's unlike its lender, or has none" with scenarios {
   with_lenders(["a", "b", "c", "t"], () => {
     write_file("art/n.ppm", checkered)
     write_file("art/s.ppm", "P6 2 2 255\nAAAAAAAAAAAA")
@@ -562,7 +562,7 @@ test "a texture is sent whole if borrowing would cost just as much" with scenari
   })
 }
 
-test "a texture that's sent whole reaches a floor that only its source's half does" with scenarios {
+test "a texture that's sent whole reaches a floor that only its lender's half does" with scenarios {
   flat = grays(["A"])
   with_moved(joined([speckled, flat, flat]), joined([relit, striped, striped]), () => {
     expect run_update("--budget 130 --floor 31.8").exit_code == 4
@@ -663,7 +663,7 @@ test "a floor is refused if its padding doesn't fit, with the budget that it nee
   })
 }
 
-test "spare budget is spent only as far as its last whole sector" with scenarios {
+test "spare budget is spent only as far as its last full sector" with scenarios {
   with_recolored_wall(() => {
     expect_update("--budget 99 --floor 0 --pad 45", [
       "wall: 1 kept, 1 half, 0 fresh; 17.4 dB, worst block 14.4 dB at 4,0",

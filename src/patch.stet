@@ -55,7 +55,7 @@ pub fn between(previous: Build, next: Build, lenders: Lenders = Map()) -> List<u
   output
 }
 
-// Adds as few zeros as bring a patch to a whole number of sectors.
+// Adds as few zeros as bring a patch to a multiple of the sector size.
 pub fn pad(edit file: List<u8>, sector_size: Size) {
   require sector_size > 0
 
@@ -165,7 +165,7 @@ fn layout_of(previous: Build, next: Build, lenders: Lenders) -> List<Entry> {
       lays_out(entries, previous, next, position)
     }
 
-    source = previous.find(texture.name, texture.dimensions) else {
+    old_position = previous.find(texture.name, texture.dimensions) else {
       if lenders.get(position) is some(lender) {
         entries.push(:borrowed(position, lender))
       } else {
@@ -175,10 +175,10 @@ fn layout_of(previous: Build, next: Build, lenders: Lenders) -> List<Entry> {
       continue
     }
 
-    if entries.last() is some(:reused(first, count)) and first + count == source {
+    if entries.last() is some(:reused(first, count)) and first + count == old_position {
       entries[entries.size - 1] = :reused(first, count + 1)
     } else {
-      entries.push(:reused(source, 1))
+      entries.push(:reused(old_position, 1))
     }
   }
 
@@ -224,8 +224,12 @@ fn unedited(previous: Build, next: Build, lenders: Lenders = Map()) -> Build {
   for i, texture in next.textures {
     invariant base.textures == next.textures[..i] and keeps_old_blocks(previous, base, lenders)
 
-    if previous.find(texture.name, texture.dimensions) is some(source) {
-      base.add(texture.name, texture.dimensions, previous.blocks_of(previous.textures[source]))
+    if previous.find(texture.name, texture.dimensions) is some(old_position) {
+      base.add(
+        texture.name,
+        texture.dimensions,
+        previous.blocks_of(previous.textures[old_position]),
+      )
     } else if lenders.get(i) is some(lender) {
       own = next.blocks_of(texture)
       blocks = List.filled_by(own.size, at => {
@@ -431,8 +435,8 @@ spec fn Entry.stands_for(self, previous: Build, base: Build, at: Int) -> Bool {
 
 spec fn keeps_old_blocks(previous: Build, base: Build, lenders: Lenders) -> Bool {
   every position, texture in base.textures {
-    if previous.find(texture.name, texture.dimensions) is some(source) {
-      is_same_texture(previous, source, base, position)
+    if previous.find(texture.name, texture.dimensions) is some(old_position) {
+      is_same_texture(previous, old_position, base, position)
     } else if lenders.get(position) is some(lender) {
       is_lent_to(previous, lender, base, position)
     }
@@ -444,8 +448,8 @@ spec fn is_lent_to(previous: Build, lender: Size, base: Build, position: Int) ->
   borrowed.has_lent_blocks(previous, lender, texture.dimensions, base.blocks_of(texture))
 }
 
-spec fn is_same_texture(previous: Build, source: Int, base: Build, position: Int) -> Bool {
-  was = previous.textures.get(source) else return false
+spec fn is_same_texture(previous: Build, old_position: Int, base: Build, position: Int) -> Bool {
+  was = previous.textures.get(old_position) else return false
   now = base.textures.get(position) else return false
   was.name == now.name
     and was.dimensions == now.dimensions

@@ -66,7 +66,7 @@ pub inline fn Picture.tile(self, position: Size) -> Tile {
   (left, top) = @dimensions.corner_of(position)
   (columns, rows) = @dimensions.extent_of(position)
 
-  // With constants for its sizes, the copy of a whole tile is unrolled.
+  // With constants for its sizes, the copy of a full tile is unrolled.
   match (columns, rows, @depth) {
     (4, 4, 3) => @gather(left, top, side, side, 3)
     (4, 4, 4) => @gather(left, top, side, side, 4)
@@ -148,10 +148,10 @@ spec fn Picture.sample(self, x: Int, y: Int, channel: Int) -> u8? {
 }
 
 // No pixel goes unmeasured: each is in the block that the order of rows gives it.
-pub proof fn every_pixel_has_a_block(source: Picture, x: Size, y: Size) {
-  require x < source.dimensions.width, y < source.dimensions.height
+pub proof fn every_pixel_has_a_block(artwork: Picture, x: Size, y: Size) {
+  require x < artwork.dimensions.width, y < artwork.dimensions.height
 
-  spec dimensions = source.dimensions
+  spec dimensions = artwork.dimensions
   spec position = y / 4 * ((dimensions.width + 3) / 4) + x / 4
   claim position < dimensions.block_count()
   claim dimensions.corner_of(position) == (x - x % 4, y - y % 4)

@@ -28,8 +28,8 @@ test "a picture of two colors is rendered back exactly" (width: Small, height: S
     samples.put_be32(if pixel * pixel % 7 < 2 { 0x10_80_f0_ff } else { 0xc0_40_00_33 })
   }
 
-  source = Picture { dimensions, depth: 4, samples }
-  blocks = source.encode().map(fresh => fresh.block)
+  artwork = Picture { dimensions, depth: 4, samples }
+  blocks = artwork.encode().map(fresh => fresh.block)
   expect render(dimensions, blocks) == samples
 }
 

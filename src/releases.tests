@@ -132,7 +132,7 @@ fn old_position(installed: Build, art: Art) -> Int? {
   installed.textures.find_where(was => was.name == art.name and was.dimensions == art.dimensions())
 }
 
-fn source_of(installed: Build, art: Art) -> Texture? {
+fn lender_of(installed: Build, art: Art) -> Texture? {
   if old_position(installed, art) is not none { return none }
   if installed.textures.first_where(was => was.name == art.name) is some(was) { return was }
 
@@ -152,8 +152,8 @@ fn block_under(installed: Build, was: Texture, art: Art, at: Int) -> Block? {
   installed.blocks_of(was)[y / 4 * ((was.dimensions.width + 3) / 4) + x / 4]
 }
 
-fn places_of(installed: Build, art: Art, floor: F64, source: Texture? = none) -> List<Place> {
-  base = old_position(installed, art).map(position => installed.textures[position]) else source
+fn places_of(installed: Build, art: Art, floor: F64, lender: Texture? = none) -> List<Place> {
+  base = old_position(installed, art).map(position => installed.textures[position]) else lender
   List.filled_by(art.block_count(), at => {
     wanted = art.tile(at)
     var tried: List<Block> = [fit.afresh(wanted).block]
@@ -181,10 +181,10 @@ fn places_of(installed: Build, art: Art, floor: F64, source: Texture? = none) ->
 // What borrowing saves before any edit, with so few old textures.
 fn saving_of(places: [Place]) -> Int { 16 * places.count(place => place.is_old) - 2 }
 
-// What the floor adds to the overhead. That's the cheaper of two prices if there's a source.
-fn floor_price_of(places: [Place], source: Texture?) -> Int {
+// What the floor adds to the overhead. That's the cheaper of two prices if there's a lender.
+fn floor_price_of(places: [Place], lender: Texture?) -> Int {
   edits = places.sum(place => place.least_price())
-  if source is none { edits } else { min(edits - saving_of(places), 0) }
+  if lender is none { edits } else { min(edits - saving_of(places), 0) }
 }
 
 // The size of a patch with no edits, if nothing is borrowed. Every varint here is one byte, and
@@ -225,8 +225,8 @@ fn release_of(
 ) -> Release {
   var survey = Survey(installed, standard, borrows)
   for art in folder {
-    source = Picture { dimensions: art.dimensions(), depth: art.depth, samples: art.samples }
-    survey.add(art.name, source)
+    artwork = Picture { dimensions: art.dimensions(), depth: art.depth, samples: art.samples }
+    survey.add(art.name, artwork)
   }
 
   survey.release(max_bytes, sector_size)
@@ -235,13 +235,13 @@ fn release_of(
 // Checks a texture's blocks and its line of the report, and returns what it adds to the overhead.
 fn check_texture(
   places: [Place],
-  source: Texture?,
+  lender: Texture?,
   blocks: [Block],
   outcome: Outcome,
   terms: Terms,
 ) -> Int {
   expect blocks.size == places.size
-  is_whole = source is not none and outcome.is_new
+  is_whole = lender is not none and outcome.is_new
   shipped = List.filled_by(places.size, at => {
     (place, way) = (places[at], way_of(places[at].wanted, places[at].previous, blocks[at]))
     expect place.allows(way)
@@ -259,7 +259,7 @@ fn check_texture(
 
   worst = shipped.sorted_by(way => way.decibels)[0].decibels
   expect worst - 1e-9 <= outcome.quality.worst_block <= worst + 1e-9
-  expect outcome.lender == if is_whole { none } else { source?.name }
+  expect outcome.lender == if is_whole { none } else { lender?.name }
   if is_whole {
     // Either the floor costs all that borrowing saves, or the spare bytes could have bought that.
     dearest = places.sum(place => place.dearest_price(terms))
@@ -269,15 +269,15 @@ fn check_texture(
   }
 
   counts = [0, 10, 18].map(price => shipped.count(way => way.price == price))
-  beyond = if source is none { 0 } else { places.count(place => not place.is_old) }
-  expect [outcome.kept + beyond, outcome.halves, outcome.wholes - beyond] == counts
+  beyond = if lender is none { 0 } else { places.count(place => not place.is_old) }
+  expect [outcome.kept + beyond, outcome.halves, outcome.fresh - beyond] == counts
 
   edits = shipped.sum(way => way.price)
   if terms.spare == plenty {
     expect edits == places.sum(place => place.dearest_price(terms))
   }
 
-  if source is none { return edits }
+  if lender is none { return edits }
   expect edits < saving_of(places)
   edits - saving_of(places)
 }
@@ -308,19 +308,19 @@ fn check_padding(installed: Build, folder: [Art], terms: Terms, unpadded: Int) {
   expect made.patch.size <= needed + terms.spare
   expect patch.apply(installed, made.patch).bytes() == made.build.bytes()
 
-  // But for its zeros, it's the release that the budget's whole sectors would buy.
-  whole_sectors = needed + terms.spare / sector_size * sector_size
-  plain = release_of(installed, folder, standard, borrows, whole_sectors)
+  // But for its zeros, it's the release that the budget's full sectors would buy.
+  full_sectors = needed + terms.spare / sector_size * sector_size
+  plain = release_of(installed, folder, standard, borrows, full_sectors)
   zeros = List.filled(padded_size(plain.patch.size, sector_size) - plain.patch.size, u8(0))
   expect made == Release { ..plain, patch: plain.patch + zeros }
 }
 
 // Makes one release on the smallest budget plus the spare, and returns what a player then has.
 fn check_release(installed: Build, folder: [Art], terms: Terms) -> Build {
-  sources = folder.map(art => if terms.borrows { source_of(installed, art) } else { none })
+  lenders = folder.map(art => if terms.borrows { lender_of(installed, art) } else { none })
   places =
-    List.filled_by(folder.size, i => places_of(installed, folder[i], terms.floor, sources[i]))
-  prices = List.filled_by(folder.size, i => floor_price_of(places[i], sources[i]))
+    List.filled_by(folder.size, i => places_of(installed, folder[i], terms.floor, lenders[i]))
+  prices = List.filled_by(folder.size, i => floor_price_of(places[i], lenders[i]))
   needed = overhead_of(installed, folder) + prices.sum()
   lenient = Standard(terms.floor, terms.good_enough, allows_busy: true)
   expect release_of(installed, folder, lenient, terms.borrows, needed - 1) fails OverBudget(refusal)
@@ -339,7 +339,7 @@ fn check_release(installed: Build, folder: [Art], terms: Terms) -> Build {
     expect outcome.is_new == (old_position(installed, art) is none and outcome.lender is none)
     size += check_texture(
       places[i],
-      sources[i],
+      lenders[i],
       patched.blocks_of(patched.textures[i]),
       outcome,
       terms,
@@ -396,7 +396,7 @@ fn check_no_harm(installed: Build, folder: [Art], terms: Terms, allows_busy: Boo
 
   for max_bytes in [needed, needed + terms.spare] {
     made = release_of(installed, folder, standard, true, max_bytes)
-    if folder.all(art => source_of(installed, art) is none) {
+    if folder.all(art => lender_of(installed, art) is none) {
       expect made == release_of(installed, folder, standard, false, max_bytes)
     }
   }

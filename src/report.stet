@@ -16,7 +16,7 @@ pub fn of_release(release: Release, previous: Build, budget: Int) -> List<Text> 
 
 fn describe(outcome: Outcome) -> Text {
   origin = if outcome.lender is some(name) { "from {name}; " } else { "" }
-  choices = "{origin}{outcome.kept} kept, {outcome.halves} half, {outcome.wholes} fresh"
+  choices = "{origin}{outcome.kept} kept, {outcome.halves} half, {outcome.fresh} fresh"
   var line =
     "{outcome.name}: {if outcome.is_new { "new" } else { choices }}; {outcome.quality.text()}"
   if outcome.below_floor > 0 { line.add("; {outcome.below_floor} below the floor") }

@@ -30,48 +30,48 @@ pub type Survey {
   loans: List<Loan?> = [],
 
   // What has been added, for the claims to measure against.
-  pub readonly sources: ProofOnly<List<Source>> = proof_only([]),
+  pub readonly subjects: ProofOnly<List<Subject>> = proof_only([]),
 }
   claim @offers.size == @unedited.blocks.size and @replacements.size == @offers.size
-  claim has_textures_for(@unedited, @sources) and @loans.size == @sources.size
+  claim has_textures_for(@unedited, @subjects) and @loans.size == @subjects.size
 
   // Only a texture that players lack has a lender.
-  claim every source in @sources {
-    if source.lender is some(lender) {
+  claim every subject in @subjects {
+    if subject.lender is some(lender) {
       lender < @previous.textures.size
-        and @previous.find(source.name, source.picture.dimensions) is none
+        and @previous.find(subject.name, subject.picture.dimensions) is none
     }
   }
 
   // Each offer was measured on the pixels that its block stands for.
-  claim every i, source in @sources {
-    every at in 0..source.block_count() {
+  claim every i, subject in @subjects {
+    every at in 0..subject.block_count() {
       position = @unedited.textures[i].start + at
-      (artwork, had) = (source.picture.tile(at), source.old_block(@previous, at))
+      (artwork, had) = (subject.picture.tile(at), subject.old_block(@previous, at))
       found = @replacements[position].with_offer(@offers[position])
-      is_whole = source.lender is not none and @loans[i] is none
+      is_whole = subject.lender is not none and @loans[i] is none
       @standard.is_true_offer(artwork, had, @unedited.blocks[position], found, is_whole)
     }
   }
 
   // So was each block that a loan holds in reserve.
-  claim every i, source in @sources {
+  claim every i, subject in @subjects {
     if @loans[i] is some(loan) {
-      source.lender == loan.lender
-        and loan.saving <= source.lent_bytes(@previous) - 2
-        and loan.best.size == source.block_count()
+      subject.lender == loan.lender
+        and loan.saving <= subject.lent_bytes(@previous) - 2
+        and loan.best.size == subject.block_count()
         and every at, best in loan.best {
-          @standard.is_best(source.picture.tile(at), source.old_block(@previous, at), best)
+          @standard.is_best(subject.picture.tile(at), subject.old_block(@previous, at), best)
         }
     }
   }
 
-data Replacements { half: Block, whole: Block }
+data Replacements { half: Block, fresh: Block }
 
 // A texture borrows while its edits cost less than `saving`. Otherwise it's sent whole, as `best`.
 data Loan { lender: Size, saving: Int, best: List<Fit> }
 
-pub data Source { name: Text, picture: Picture, lender: Size? }
+pub data Subject { name: Text, picture: Picture, lender: Size? }
 
 pub data Release { build: Build, patch: List<u8>, outcomes: List<Outcome> }
 
@@ -83,7 +83,7 @@ pub data Outcome {
   lender: Text?,
   kept: Size,
   halves: Size,
-  wholes: Size,
+  fresh: Size,
   below_floor: Size,
   quality: Summary,
 }
@@ -92,7 +92,7 @@ pub data Outcome {
 pub data OutOfReach { block_count: Size, texture: Text, best: Summary }
 
 pub fn Survey.new(previous: Build, standard: Standard, borrows: Bool = false) -> Survey {
-  claim result.previous == previous and result.standard == standard and result.sources.is_empty()
+  claim result.previous == previous and result.standard == standard and result.subjects.is_empty()
   claim (result.finder is not none) == borrows
 
   finder = if borrows { some(Finder(previous)) } else { none }
@@ -100,51 +100,51 @@ pub fn Survey.new(previous: Build, standard: Standard, borrows: Bool = false) ->
 }
 
 // Textures have to be added in the order of their names.
-pub fn Survey.add(edit self, name: Str, source: Picture) {
-  claim @sources
-    == old @sources + [Source { name, picture: source, lender: @sources.last()?.lender }]
+pub fn Survey.add(edit self, name: Str, artwork: Picture) {
+  claim @subjects
+    == old @subjects + [Subject { name, picture: artwork, lender: @subjects.last()?.lender }]
   claim @previous == old @previous and @standard == old @standard
   claim (@finder is none) == (old @finder is none)
 
   // Nothing is borrowed unless that was asked for, or by a texture that players have.
-  claim if @finder is none or @previous.find(name, source.dimensions) is not none {
-    @sources.last()?.lender is none
+  claim if @finder is none or @previous.find(name, artwork.dimensions) is not none {
+    @subjects.last()?.lender is none
   }
 
-  same = @previous.find(name, source.dimensions)
+  same = @previous.find(name, artwork.dimensions)
   if same is none
       and edit @finder is some(finder)
-      and finder.lender_for(name, source) is some(lender) {
-    return @add_borrower(name, source, lender)
+      and finder.lender_for(name, artwork) is some(lender) {
+    return @add_borrower(name, artwork, lender)
   }
 
-  @sources = proof_only(@sources + [Source { name, picture: source, lender: none }])
+  @subjects = proof_only(@subjects + [Subject { name, picture: artwork, lender: none }])
   @loans.push(none)
-  (count, standard) = (source.dimensions.block_count(), @standard)
+  (count, standard) = (artwork.dimensions.block_count(), @standard)
   if same is some(position) {
     old_blocks = @previous.blocks_of(@previous.textures[position])
     found = parallel.filled_by(
       count,
-      at => candidates.for_old_block(source.tile(at), old_blocks[at], standard),
+      at => candidates.for_old_block(artwork.tile(at), old_blocks[at], standard),
     )
-    @unedited.add(name, source.dimensions, old_blocks)
+    @unedited.add(name, artwork.dimensions, old_blocks)
     record(found, edit @offers, edit @replacements)
   } else {
-    found = parallel.filled_by(count, at => candidates.for_new_block(source.tile(at), standard))
-    @unedited.add(name, source.dimensions, found.map(options => options.whole))
+    found = parallel.filled_by(count, at => candidates.for_new_block(artwork.tile(at), standard))
+    @unedited.add(name, artwork.dimensions, found.map(options => options.fresh))
     record(found, edit @offers, edit @replacements)
   }
 }
 
-fn Survey.add_borrower(edit self, name: Str, source: Picture, lender: Size) {
-  require lender < @previous.textures.size, @previous.find(name, source.dimensions) is none
+fn Survey.add_borrower(edit self, name: Str, artwork: Picture, lender: Size) {
+  require lender < @previous.textures.size, @previous.find(name, artwork.dimensions) is none
 
-  claim @sources == old @sources + [Source { name, picture: source, lender }]
+  claim @subjects == old @subjects + [Subject { name, picture: artwork, lender }]
 
-  @sources = proof_only(@sources + [Source { name, picture: source, lender }])
-  (previous, dimensions, standard) = (@previous, source.dimensions, @standard)
+  @subjects = proof_only(@subjects + [Subject { name, picture: artwork, lender }])
+  (previous, dimensions, standard) = (@previous, artwork.dimensions, @standard)
   blocks = parallel.filled_by(dimensions.block_count(), at => {
-    candidates.for_borrower(source.tile(at), previous.lent_block(lender, dimensions, at), standard)
+    candidates.for_borrower(artwork.tile(at), previous.lent_block(lender, dimensions, at), standard)
   })
 
   saving = patch.saving(previous, lender, dimensions)
@@ -163,15 +163,15 @@ fn record(found: [Candidates], edit offers: List<Offer>, edit replacements: List
   claim offers == old offers + found.map(options => options.offer)
   claim replacements
     == old replacements
-      + found.map(options => Replacements { half: options.half, whole: options.whole })
+      + found.map(options => Replacements { half: options.half, fresh: options.fresh })
 
   for options in found {
     offers.push(options.offer)
-    replacements.push(Replacements { half: options.half, whole: options.whole })
+    replacements.push(Replacements { half: options.half, fresh: options.fresh })
   }
 }
 
-// The patch is padded to a whole number of sectors, and its padding counts against `max_bytes`.
+// The patch is padded to a multiple of the sector size, and its padding counts against `max_bytes`.
 pub fn Survey.release(self, max_bytes: Int, sector_size: Size = 1) -> Release
     fails OutOfReach | OverBudget {
   require max_bytes >= 0, sector_size > 0
@@ -181,7 +181,8 @@ pub fn Survey.release(self, max_bytes: Int, sector_size: Size = 1) -> Release
   claim if succeeds { result.patch.size <= max_bytes }
   claim if succeeds { patch.apply(@previous, result.patch) == result.build }
 
-  // The file is a whole number of sectors, and holds just the patch and the fewest zeros for that.
+  // The file is a multiple of the sector size, and holds just the patch and the fewest zeros for
+  // that.
   claim if succeeds { result.patch.size % sector_size == 0 }
   claim if succeeds {
     any lenders: Lenders {
@@ -192,16 +193,16 @@ pub fn Survey.release(self, max_bytes: Int, sector_size: Size = 1) -> Release
 
   // The build has just the textures that were added, and each of their blocks meets the standard.
   claim if succeeds {
-    has_textures_for(result.build, @sources) and @is_met_by(result.build, result.outcomes)
+    has_textures_for(result.build, @subjects) and @is_met_by(result.build, result.outcomes)
   }
 
   // A texture borrows only if its edits, and naming its lender, cost less than the blocks it's
   // lent.
   claim if succeeds {
-    every i, source in @sources {
-      if source.lender is not none and not result.outcomes[i].is_new {
+    every i, subject in @subjects {
+      if subject.lender is not none and not result.outcomes[i].is_new {
         blocks = result.build.blocks_of(result.build.textures[i])
-        source.price_of_edits(@previous, blocks) + 2 < source.lent_bytes(@previous)
+        subject.price_of_edits(@previous, blocks) + 2 < subject.lent_bytes(@previous)
       }
     }
   }
@@ -215,9 +216,9 @@ pub fn Survey.release(self, max_bytes: Int, sector_size: Size = 1) -> Release
   }
 
   claim if succeeds {
-    result.outcomes.size == @sources.size and every i, source in @sources {
-      result.outcomes[i].name == source.name
-        and result.outcomes[i].below_floor == @busy_count(source)
+    result.outcomes.size == @subjects.size and every i, subject in @subjects {
+      result.outcomes[i].name == subject.name
+        and result.outcomes[i].below_floor == @busy_count(subject)
     }
   }
 
@@ -242,14 +243,14 @@ pub fn Survey.release(self, max_bytes: Int, sector_size: Size = 1) -> Release
 
   outcomes = List.filled_by(next.textures.size, i => @outcome(i, choices))
   proof good_choices_meet_the_standard(self, choices, next, outcomes)
-  prove every i, source in @sources { outcomes[i].below_floor == @busy_count(source) } by {
+  prove every i, subject in @subjects { outcomes[i].below_floor == @busy_count(subject) } by {
     only_busy_blocks_are_below_the_floor(self, choices, i)
   }
 
-  prove every i, source in @sources {
-    if source.lender is not none and not outcomes[i].is_new {
-      source.price_of_edits(@previous, next.blocks_of(next.textures[i])) + 2
-        < source.lent_bytes(@previous)
+  prove every i, subject in @subjects {
+    if subject.lender is not none and not outcomes[i].is_new {
+      subject.price_of_edits(@previous, next.blocks_of(next.textures[i])) + 2
+        < subject.lent_bytes(@previous)
     }
   } by {
     borrowing_is_cheaper(self, choices, next, i)
@@ -302,7 +303,7 @@ fn Survey.build_with(self, choices: [Choice]) -> Build {
       match choice {
         :keep => {}
         :half => blocks[position] = @replacements[position].half
-        :whole => blocks[position] = @replacements[position].whole
+        :fresh => blocks[position] = @replacements[position].fresh
       }
     }
   })
@@ -348,7 +349,7 @@ fn Survey.outcome(self, i: Size, all_choices: [Choice]) -> Outcome {
     lender,
     kept: choices.count(choice => choice is :keep) - beyond,
     halves: choices.count(choice => choice is :half),
-    wholes: choices.count(choice => choice is :whole) + beyond,
+    fresh: choices.count(choice => choice is :fresh) + beyond,
     below_floor,
     quality: quality.summarize(dimensions, at => errors[at]),
   }
@@ -365,49 +366,54 @@ fn Survey.errors_after(self, i: Size, choices: [Choice]) -> List<SquaredError> {
 
 // ## A release, as the claims describe it
 
-spec fn has_textures_for(release: Build, sources: [Source]) -> Bool {
-  release.textures.size == sources.size and every i, source in sources {
+spec fn has_textures_for(release: Build, subjects: [Subject]) -> Bool {
+  release.textures.size == subjects.size and every i, subject in subjects {
     texture = release.textures[i]
-    texture.name == source.name and texture.dimensions == source.picture.dimensions
+    texture.name == subject.name and texture.dimensions == subject.picture.dimensions
   }
 }
 
 spec fn Survey.is_met_by(self, release: Build, outcomes: [Outcome]) -> Bool {
-  require has_textures_for(release, @sources)
+  require has_textures_for(release, @subjects)
 
-  outcomes.size == @sources.size and every i, source in @sources {
-    every at in 0..source.block_count() {
+  outcomes.size == @subjects.size and every i, subject in @subjects {
+    every at in 0..subject.block_count() {
       shipped = release.blocks[release.textures[i].start + at]
-      is_whole = source.lender is not none and outcomes[i].is_new
-      @standard.allows(source.picture.tile(at), source.old_block(@previous, at), shipped, is_whole)
+      is_whole = subject.lender is not none and outcomes[i].is_new
+      @standard.allows(
+        subject.picture.tile(at),
+        subject.old_block(@previous, at),
+        shipped,
+        is_whole,
+      )
     }
   }
 }
 
-spec fn Survey.is_busy(self, source: Source, at: Int) -> Bool {
-  0 <= at < source.block_count()
-    and @standard.is_busy(source.picture.tile(at), source.old_block(@previous, at))
+spec fn Survey.is_busy(self, subject: Subject, at: Int) -> Bool {
+  0 <= at < subject.block_count()
+    and @standard.is_busy(subject.picture.tile(at), subject.old_block(@previous, at))
 }
 
 spec fn Survey.has_busy_block(self) -> Bool {
-  any source in @sources {
-    any at in 0..source.block_count() { @is_busy(source, at) }
+  any subject in @subjects {
+    any at in 0..subject.block_count() { @is_busy(subject, at) }
   }
 }
 
-spec fn Survey.busy_count(self, source: Source) -> Int {
-  range_list(0, source.block_count()).count(at => @is_busy(source, at))
+spec fn Survey.busy_count(self, subject: Subject) -> Int {
+  range_list(0, subject.block_count()).count(at => @is_busy(subject, at))
 }
 
 // Whether this is the report on the ith texture, after these choices.
 spec fn Survey.describes(self, i: Int, choices: [Choice], outcome: Outcome) -> Bool {
   require 0 <= i < @loans.size, choices.size == @offers.size
 
-  (source, texture) = (@sources[i], @unedited.textures[i])
+  (subject, texture) = (@subjects[i], @unedited.textures[i])
   is_borrowed = @loans[i] is not none and @sent_whole(i, choices) is none
   outcome.name == texture.name
     and (outcome.lender is not none) == is_borrowed
-    and (source.lender is none or outcome.is_new == not is_borrowed)
+    and (subject.lender is none or outcome.is_new == not is_borrowed)
     and outcome.below_floor == @count_below_floor(texture.dimensions, @errors_after(i, choices))
 }
 
@@ -426,9 +432,9 @@ spec fn Survey.is_below_floor(
     and error > @standard.floor.limit(dimensions.pixels_in(at))
 }
 
-spec fn Source.block_count(self) -> Int { @picture.dimensions.block_count() }
+spec fn Subject.block_count(self) -> Int { @picture.dimensions.block_count() }
 
-spec fn Source.old_block(self, previous: Build, at: Int) -> Block? {
+spec fn Subject.old_block(self, previous: Build, at: Int) -> Block? {
   if @lender is some(lender) {
     return borrowed.lent_at(previous, lender, @picture.dimensions, at)
   }
@@ -437,23 +443,23 @@ spec fn Source.old_block(self, previous: Build, at: Int) -> Block? {
 }
 
 // What the blocks that have a lender's would take, if they were sent.
-spec fn Source.lent_bytes(self, previous: Build) -> Int {
+spec fn Subject.lent_bytes(self, previous: Build) -> Int {
   lender = @lender else return 0
   texture = previous.textures.get(lender) else return 0
   16 * @picture.dimensions.blocks_shared_with(texture.dimensions)
 }
 
-spec fn Source.price_of_edits(self, previous: Build, blocks: [Block]) -> Int {
+spec fn Subject.price_of_edits(self, previous: Build, blocks: [Block]) -> Int {
   range_list(0, blocks.size).sum(at => @price_of_edit(previous, blocks, at))
 }
 
-spec fn Source.price_of_edit(self, previous: Build, blocks: [Block], at: Int) -> Int {
+spec fn Subject.price_of_edit(self, previous: Build, blocks: [Block], at: Int) -> Int {
   had = @old_block(previous, at) else return 0
   edits.price_of(had, blocks.get(at) else had)
 }
 
 spec fn Replacements.with_offer(self, offer: Offer) -> Candidates {
-  Candidates { offer, half: @half, whole: @whole }
+  Candidates { offer, half: @half, fresh: @fresh }
 }
 
 // Whether the build has the block that each choice stands for, except in those of the first `count`

@@ -159,8 +159,8 @@ fn Relighting.artwork(self) -> List<u8> {
 
 fn Relighting.tiles(self) -> List<Tile> {
   pixels = @artwork()
-  source = Picture { dimensions, depth: 4, samples: pixels }
-  List.filled_by(dimensions.block_count(), at => source.tile(at))
+  relit = Picture { dimensions, depth: 4, samples: pixels }
+  List.filled_by(dimensions.block_count(), at => relit.tile(at))
 }
 
 // The highest floor that each block can reach.

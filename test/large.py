@@ -49,7 +49,7 @@ texpatch("decode patched -o seen")  # This compares each picture with the one th
 assert BUDGET - 10 < os.path.getsize("patch") <= BUDGET
 assert filecmp.cmp("v2", "patched", shallow=False)
 
-# A patch that adds every texture is about as large as the build, and has to be saved whole too.
+# A patch that adds every texture is about as large as the build, and has to be saved completely too.
 Path("art0").mkdir(exist_ok=True)
 Path("art0/dot.ppm").write_bytes(b"P6 1 1 255\nrgb")
 texpatch("encode art0 -o v0")

@@ -13,48 +13,48 @@ proof fn good_choices_meet_the_standard(
 
   claim survey.is_met_by(next, outcomes)
 
-  prove every i, source in survey.sources {
-    every at in 0..source.block_count() {
+  prove every i, subject in survey.subjects {
+    every at in 0..subject.block_count() {
       shipped = next.blocks[next.textures[i].start + at]
       survey.standard.allows(
-        source.picture.tile(at),
-        source.old_block(survey.previous, at),
+        subject.picture.tile(at),
+        subject.old_block(survey.previous, at),
         shipped,
-        source.lender is not none and outcomes[i].is_new,
+        subject.lender is not none and outcomes[i].is_new,
       )
     }
   } by {
     spec position = next.textures[i].start + at
     candidates.good_choice_is_allowed(
       survey.standard,
-      source.picture.tile(at),
-      source.old_block(survey.previous, at),
+      subject.picture.tile(at),
+      subject.old_block(survey.previous, at),
       survey.unedited.blocks[position],
       survey.replacements[position].with_offer(survey.offers[position]),
       choices[position],
-      source.lender is not none and survey.loans[i] is none,
+      subject.lender is not none and survey.loans[i] is none,
     )
   }
 }
 
 proof fn borrowing_is_cheaper(survey: Survey, choices: [Choice], next: Build, i: Int) {
-  require survey.gives(choices, next, survey.loans.size), 0 <= i < survey.sources.size
+  require survey.gives(choices, next, survey.loans.size), 0 <= i < survey.subjects.size
 
-  spec source = survey.sources[i]
+  spec subject = survey.subjects[i]
   spec texture = next.textures[i]
   spec blocks = next.blocks_of(texture)
   spec is_borrowed = survey.loans[i] is not none and survey.sent_whole(i, choices) is none
   claim if is_borrowed {
-    source.price_of_edits(survey.previous, blocks) + 2 < source.lent_bytes(survey.previous)
+    subject.price_of_edits(survey.previous, blocks) + 2 < subject.lent_bytes(survey.previous)
   }
 
   if is_borrowed {
     spec own = choices[texture.start..texture.end]
     prove every at in 0..blocks.size {
-      source.price_of_edit(survey.previous, blocks, at) <= own[at].price
+      subject.price_of_edit(survey.previous, blocks, at) <= own[at].price
     }
 
-    prove source.price_of_edits(survey.previous, blocks) <= own.sum(choice => choice.price)
+    prove subject.price_of_edits(survey.previous, blocks) <= own.sum(choice => choice.price)
   }
 }
 
@@ -66,8 +66,8 @@ proof fn only_busy_blocks_are_out_of_reach(survey: Survey) {
     spec i = survey.unedited.owner_of(position)
     offer_shows_if_busy(survey, i, position - survey.unedited.textures[i].start)
   } else if not survey.standard.allows_busy {
-    prove every i, source in survey.sources {
-      every at in 0..source.block_count() { not survey.is_busy(source, at) }
+    prove every i, subject in survey.subjects {
+      every at in 0..subject.block_count() { not survey.is_busy(subject, at) }
     } by {
       offer_shows_if_busy(survey, i, at)
     }
@@ -75,27 +75,27 @@ proof fn only_busy_blocks_are_out_of_reach(survey: Survey) {
 }
 
 proof fn only_busy_blocks_are_below_the_floor(survey: Survey, choices: [Choice], i: Int) {
-  require 0 <= i < survey.sources.size
+  require 0 <= i < survey.subjects.size
   require budget.meets_limits(survey.offers, choices)
 
   spec dimensions = survey.unedited.textures[i].dimensions
   spec errors = survey.errors_after(i, choices)
-  claim survey.count_below_floor(dimensions, errors) == survey.busy_count(survey.sources[i])
+  claim survey.count_below_floor(dimensions, errors) == survey.busy_count(survey.subjects[i])
 
-  prove every at in 0..survey.sources[i].block_count() {
-    survey.is_below_floor(dimensions, errors, at) == survey.is_busy(survey.sources[i], at)
+  prove every at in 0..survey.subjects[i].block_count() {
+    survey.is_below_floor(dimensions, errors, at) == survey.is_busy(survey.subjects[i], at)
   } by {
     offer_shows_if_busy(survey, i, at)
   }
 }
 
 proof fn offer_shows_if_busy(survey: Survey, i: Int, at: Int) {
-  require 0 <= i < survey.sources.size, 0 <= at < survey.sources[i].block_count()
+  require 0 <= i < survey.subjects.size, 0 <= at < survey.subjects[i].block_count()
 
-  spec source = survey.sources[i]
+  spec subject = survey.subjects[i]
   spec offer = survey.offers[survey.unedited.textures[i].start + at]
-  spec floor = survey.standard.floor.limit(source.picture.dimensions.pixels_in(at))
-  claim if survey.is_busy(source, at) {
+  spec floor = survey.standard.floor.limit(subject.picture.dimensions.pixels_in(at))
+  claim if survey.is_busy(subject, at) {
     offer.least_error() > floor and offer.is_reachable() == survey.standard.allows_busy
   } else {
     offer.limit == floor and offer.is_reachable()
