@@ -2,13 +2,12 @@
 // out the budget.
 part proofs/update
 
-import parallel
 import ./block { Block }
 import ./borrowed
 import ./budget { Choice, Offer, OverBudget }
 import ./build { Build, Texture }
 import ./candidates { Candidates, Standard }
-import ./edits
+import ./draft { Draft, Plan, Subject }
 import ./fit { Fit }
 import ./lenders { Finder }
 import ./patch { Lenders }
@@ -27,51 +26,27 @@ pub type Survey {
   replacements: List<Replacements> = [],
 
   // This has an item for each texture.
-  loans: List<Loan?> = [],
+  plans: List<Plan> = [],
 
   // What has been added, for the claims to measure against.
   pub readonly subjects: ProofOnly<List<Subject>> = proof_only([]),
 }
   claim @offers.size == @unedited.blocks.size and @replacements.size == @offers.size
-  claim has_textures_for(@unedited, @subjects) and @loans.size == @subjects.size
+  claim has_textures_for(@unedited, @subjects) and @plans.size == @subjects.size
 
-  // Only a texture that players lack has a lender.
-  claim every subject in @subjects {
-    if subject.lender is some(lender) {
-      lender < @previous.textures.size
-        and @previous.find(subject.name, subject.picture.dimensions) is none
-    }
+  claim every i, subject in @subjects {
+    subject.has_fair_lender(@previous) and subject.allows_plan(@previous, @standard, @plans[i])
   }
 
-  // Each offer was measured on the pixels that its block stands for.
   claim every i, subject in @subjects {
     every at in 0..subject.block_count() {
       position = @unedited.textures[i].start + at
-      (artwork, had) = (subject.picture.tile(at), subject.old_block(@previous, at))
-      found = @replacements[position].with_offer(@offers[position])
-      is_whole = subject.lender is not none and @loans[i] is none
-      @standard.is_true_offer(artwork, had, @unedited.blocks[position], found, is_whole)
-    }
-  }
-
-  // So was each block that a loan holds in reserve.
-  claim every i, subject in @subjects {
-    if @loans[i] is some(loan) {
-      subject.lender == loan.lender
-        and loan.saving <= subject.lent_bytes(@previous) - 2
-        and loan.best.size == subject.block_count()
-        and every at, best in loan.best {
-          @standard.is_best(subject.picture.tile(at), subject.old_block(@previous, at), best)
-        }
+      found = @replacements[position].with_offer(@offers[position], @unedited.blocks[position])
+      subject.has_candidates(@previous, @standard, @plans[i], at, found)
     }
   }
 
 data Replacements { half: Block, fresh: Block }
-
-// A texture borrows while its edits cost less than `saving`. Otherwise it's sent whole, as `best`.
-data Loan { lender: Size, saving: Int, best: List<Fit> }
-
-pub data Subject { name: Text, picture: Picture, lender: Size? }
 
 pub data Release { build: Build, patch: List<u8>, outcomes: List<Outcome> }
 
@@ -111,52 +86,17 @@ pub fn Survey.add(edit self, name: Str, artwork: Picture) {
     @subjects.last()?.lender is none
   }
 
-  same = @previous.find(name, artwork.dimensions)
-  if same is none
-      and edit @finder is some(finder)
-      and finder.lender_for(name, artwork) is some(lender) {
-    return @add_borrower(name, artwork, lender)
-  }
-
-  @subjects = proof_only(@subjects + [Subject { name, picture: artwork, lender: none }])
-  @loans.push(none)
-  (count, standard) = (artwork.dimensions.block_count(), @standard)
-  if same is some(position) {
-    old_blocks = @previous.blocks_of(@previous.textures[position])
-    found = parallel.filled_by(
-      count,
-      at => candidates.for_old_block(artwork.tile(at), old_blocks[at], standard),
-    )
-    @unedited.add(name, artwork.dimensions, old_blocks)
-    record(found, edit @offers, edit @replacements)
-  } else {
-    found = parallel.filled_by(count, at => candidates.for_new_block(artwork.tile(at), standard))
-    @unedited.add(name, artwork.dimensions, found.map(options => options.fresh))
-    record(found, edit @offers, edit @replacements)
-  }
+  subject = Subject { name, picture: artwork, lender: @lender_for(name, artwork) }
+  Draft { plan, blocks } = Draft(subject, @previous, @standard)
+  @subjects = proof_only(@subjects + [subject])
+  @plans.push(plan)
+  @unedited.add(name, artwork.dimensions, blocks.map(found => found.kept))
+  record(blocks, edit @offers, edit @replacements)
 }
 
-fn Survey.add_borrower(edit self, name: Str, artwork: Picture, lender: Size) {
-  require lender < @previous.textures.size, @previous.find(name, artwork.dimensions) is none
-
-  claim @subjects == old @subjects + [Subject { name, picture: artwork, lender }]
-
-  @subjects = proof_only(@subjects + [Subject { name, picture: artwork, lender }])
-  (previous, dimensions, standard) = (@previous, artwork.dimensions, @standard)
-  blocks = parallel.filled_by(dimensions.block_count(), at => {
-    candidates.for_borrower(artwork.tile(at), previous.lent_block(lender, dimensions, at), standard)
-  })
-
-  saving = patch.saving(previous, lender, dimensions)
-  if budget.floor_price(blocks.map(options => options.found.offer)) < saving {
-    @unedited.add(name, dimensions, blocks.map(options => options.kept))
-    record(blocks.map(options => options.found), edit @offers, edit @replacements)
-    @loans.push(Loan { lender, saving, best: blocks.map(options => options.best) })
-  } else {
-    @unedited.add(name, dimensions, blocks.map(options => options.best.block))
-    record(blocks.map(options => options.if_whole()), edit @offers, edit @replacements)
-    @loans.push(none)
-  }
+fn Survey.lender_for(edit self, name: Str, artwork: Picture) -> Size? {
+  if @previous.find(name, artwork.dimensions) is not none { return none }
+  if edit @finder is some(finder) { finder.lender_for(name, artwork) } else { none }
 }
 
 fn record(found: [Candidates], edit offers: List<Offer>, edit replacements: List<Replacements>) {
@@ -210,7 +150,7 @@ pub fn Survey.release(self, max_bytes: Int, sector_size: Size = 1) -> Release
   // A release is refused for just two reasons, and the report owns up to every busy block.
   claim (fails OutOfReach { .. }) == (not @standard.allows_busy and @has_busy_block())
   claim if not fails OutOfReach { .. } {
-    price = patch.overhead(@previous, @unedited, lenders_of(@loans)) + budget.least_price(@offers)
+    price = patch.overhead(@previous, @unedited, lenders_of(@plans)) + budget.least_price(@offers)
     least = (price + sector_size - 1) / sector_size * sector_size
     if least <= max_bytes { succeeds } else { fails OverBudget { needed } and needed == least }
   }
@@ -225,14 +165,14 @@ pub fn Survey.release(self, max_bytes: Int, sector_size: Size = 1) -> Release
   proof only_busy_blocks_are_out_of_reach(self)
   if @out_of_reach() is some(refusal) { fail refusal }
 
-  overhead = patch.overhead(@previous, @unedited, lenders_of(@loans))
+  overhead = patch.overhead(@previous, @unedited, lenders_of(@plans))
   usable = max_bytes - max_bytes % sector_size
   choices = budget.choose(@offers, usable - overhead) catch refusal {
     fail OverBudget { needed: (overhead + refusal.needed).round_up(sector_size) }
   }
 
   next = @build_with(choices)
-  lenders = lenders_of(@loans).filter((i, _) => @sent_whole(i, choices) is none)
+  lenders = lenders_of(@plans).filter((i, _) => @sent_whole(i, choices) is none)
   var file = patch.between(@previous, next, lenders)
   patch.pad(edit file, sector_size)
 
@@ -259,10 +199,10 @@ pub fn Survey.release(self, max_bytes: Int, sector_size: Size = 1) -> Release
   Release { build: next, patch: file, outcomes }
 }
 
-fn lenders_of(loans: [Loan?]) -> Lenders {
+fn lenders_of(plans: [Plan]) -> Lenders {
   var lenders = Map<Size, Size>()
-  for i, slot in loans {
-    if slot is some(loan) { lenders[i] = loan.lender }
+  for i, plan in plans {
+    if plan is :borrow(loan) { lenders[i] = loan.lender }
   }
 
   lenders
@@ -270,12 +210,12 @@ fn lenders_of(loans: [Loan?]) -> Lenders {
 
 // Returns the blocks to send if these choices cost a texture all that its loan saves.
 fn Survey.sent_whole(self, i: Size, choices: [Choice]) -> [Fit]? {
-  require i < @loans.size, choices.size == @offers.size
+  require i < @plans.size, choices.size == @offers.size
 
-  loan = try @loans[i]
+  :borrow(loan) = @plans[i] else return none
   texture = @unedited.textures[i]
   price = choices[texture.start..texture.end].sum(choice => choice.price)
-  if price >= loan.saving { loan.best[..] } else { none }
+  if loan.is_worthwhile(price) { none } else { loan.best[..] }
 }
 
 fn Survey.out_of_reach(self) -> OutOfReach? {
@@ -295,7 +235,7 @@ fn Survey.out_of_reach(self) -> OutOfReach? {
 fn Survey.build_with(self, choices: [Choice]) -> Build {
   require choices.size == @offers.size
 
-  claim @gives(choices, result, @loans.size)
+  claim @gives(choices, result, @plans.size)
 
   var next = copy @unedited
   next.edit_blocks((edit blocks) => {
@@ -309,7 +249,7 @@ fn Survey.build_with(self, choices: [Choice]) -> Build {
   })
 
   // Spare budget may have made a texture as dear as it would be whole.
-  for i in 0..@loans.size {
+  for i in 0..@plans.size {
     invariant @gives(choices, next, i)
 
     if @sent_whole(i, choices) is some(best) {
@@ -321,7 +261,7 @@ fn Survey.build_with(self, choices: [Choice]) -> Build {
 }
 
 fn Survey.outcome(self, i: Size, all_choices: [Choice]) -> Outcome {
-  require i < @loans.size, all_choices.size == @offers.size
+  require i < @plans.size, all_choices.size == @offers.size
 
   claim @describes(i, all_choices, result)
 
@@ -338,7 +278,7 @@ fn Survey.outcome(self, i: Size, all_choices: [Choice]) -> Outcome {
 
   // The layout carries the blocks that are beyond a lender, so the budget took them as kept.
   var lender: Text? = none, beyond = 0
-  if @loans[i] is some(loan) and @sent_whole(i, all_choices) is none {
+  if @plans[i] is :borrow(loan) and @sent_whole(i, all_choices) is none {
     lent = @previous.textures[loan.lender]
     (lender, beyond) = (lent.name, choices.size - dimensions.blocks_shared_with(lent.dimensions))
   }
@@ -357,7 +297,7 @@ fn Survey.outcome(self, i: Size, all_choices: [Choice]) -> Outcome {
 
 // Returns the error that each of a texture's blocks ships with.
 fn Survey.errors_after(self, i: Size, choices: [Choice]) -> List<SquaredError> {
-  require i < @loans.size, choices.size == @offers.size
+  require i < @plans.size, choices.size == @offers.size
 
   if @sent_whole(i, choices) is some(best) { return best.map(found => found.error) }
   (start, end) = (@unedited.textures[i].start, @unedited.textures[i].end)
@@ -379,13 +319,13 @@ spec fn Survey.is_met_by(self, release: Build, outcomes: [Outcome]) -> Bool {
   outcomes.size == @subjects.size and every i, subject in @subjects {
     every at in 0..subject.block_count() {
       shipped = release.blocks[release.textures[i].start + at]
-      is_whole = subject.lender is not none and outcomes[i].is_new
-      @standard.allows(
-        subject.picture.tile(at),
-        subject.old_block(@previous, at),
-        shipped,
-        is_whole,
-      )
+      (artwork, had) = (subject.picture.tile(at), subject.old_block(@previous, at))
+      @standard.allows(artwork, had, shipped)
+        and if outcomes[i].is_new {
+          candidates.is_as_good_as_fresh(artwork, shipped)
+        } else {
+          candidates.is_kept_or_better(artwork, had, shipped)
+        }
     }
   }
 }
@@ -407,13 +347,13 @@ spec fn Survey.busy_count(self, subject: Subject) -> Int {
 
 // Whether this is the report on the ith texture, after these choices.
 spec fn Survey.describes(self, i: Int, choices: [Choice], outcome: Outcome) -> Bool {
-  require 0 <= i < @loans.size, choices.size == @offers.size
+  require 0 <= i < @plans.size, choices.size == @offers.size
 
-  (subject, texture) = (@subjects[i], @unedited.textures[i])
-  is_borrowed = @loans[i] is not none and @sent_whole(i, choices) is none
+  texture = @unedited.textures[i]
+  is_borrowed = @plans[i] is :borrow(_) and @sent_whole(i, choices) is none
   outcome.name == texture.name
     and (outcome.lender is not none) == is_borrowed
-    and (subject.lender is none or outcome.is_new == not is_borrowed)
+    and outcome.is_new == (@plans[i] is not :edit_old and not is_borrowed)
     and outcome.below_floor == @count_below_floor(texture.dimensions, @errors_after(i, choices))
 }
 
@@ -432,34 +372,8 @@ spec fn Survey.is_below_floor(
     and error > @standard.floor.limit(dimensions.pixels_in(at))
 }
 
-spec fn Subject.block_count(self) -> Int { @picture.dimensions.block_count() }
-
-spec fn Subject.old_block(self, previous: Build, at: Int) -> Block? {
-  if @lender is some(lender) {
-    return borrowed.lent_at(previous, lender, @picture.dimensions, at)
-  }
-
-  previous.block_at(@name, @picture.dimensions, at)
-}
-
-// What the blocks that have a lender's would take, if they were sent.
-spec fn Subject.lent_bytes(self, previous: Build) -> Int {
-  lender = @lender else return 0
-  texture = previous.textures.get(lender) else return 0
-  16 * @picture.dimensions.blocks_shared_with(texture.dimensions)
-}
-
-spec fn Subject.price_of_edits(self, previous: Build, blocks: [Block]) -> Int {
-  range_list(0, blocks.size).sum(at => @price_of_edit(previous, blocks, at))
-}
-
-spec fn Subject.price_of_edit(self, previous: Build, blocks: [Block], at: Int) -> Int {
-  had = @old_block(previous, at) else return 0
-  edits.price_of(had, blocks.get(at) else had)
-}
-
-spec fn Replacements.with_offer(self, offer: Offer) -> Candidates {
-  Candidates { offer, half: @half, fresh: @fresh }
+spec fn Replacements.with_offer(self, offer: Offer, kept: Block) -> Candidates {
+  Candidates { offer, kept, half: @half, fresh: @fresh }
 }
 
 // Whether the build has the block that each choice stands for, except in those of the first `count`
@@ -470,12 +384,12 @@ spec fn Survey.gives(self, choices: [Choice], next: Build, count: Int) -> Bool {
     and every i, texture in next.textures {
       every at in 0..texture.end - texture.start {
         position = texture.start + at
-        found = @replacements[position].with_offer(@offers[position])
+        found = @replacements[position].with_offer(@offers[position], @unedited.blocks[position])
         next.blocks[position]
           == if i < count and @sent_whole(i, choices) is some(best) {
             best[at].block
           } else {
-            found.chosen(@unedited.blocks[position], choices[position])
+            found.chosen(choices[position])
           }
       }
     }

@@ -7,7 +7,7 @@ proof fn good_choices_meet_the_standard(
   next: Build,
   outcomes: [Outcome],
 ) {
-  require survey.gives(choices, next, survey.loans.size), outcomes.size == survey.loans.size
+  require survey.gives(choices, next, survey.plans.size), outcomes.size == survey.plans.size
   require every i, outcome in outcomes { survey.describes(i, choices, outcome) }
   require every position, offer in survey.offers { offer.is_good(choices[position]) }
 
@@ -20,7 +20,6 @@ proof fn good_choices_meet_the_standard(
         subject.picture.tile(at),
         subject.old_block(survey.previous, at),
         shipped,
-        subject.lender is not none and outcomes[i].is_new,
       )
     }
   } by {
@@ -29,21 +28,22 @@ proof fn good_choices_meet_the_standard(
       survey.standard,
       subject.picture.tile(at),
       subject.old_block(survey.previous, at),
-      survey.unedited.blocks[position],
-      survey.replacements[position].with_offer(survey.offers[position]),
+      survey.replacements[position].with_offer(
+        survey.offers[position],
+        survey.unedited.blocks[position],
+      ),
       choices[position],
-      subject.lender is not none and survey.loans[i] is none,
     )
   }
 }
 
 proof fn borrowing_is_cheaper(survey: Survey, choices: [Choice], next: Build, i: Int) {
-  require survey.gives(choices, next, survey.loans.size), 0 <= i < survey.subjects.size
+  require survey.gives(choices, next, survey.plans.size), 0 <= i < survey.subjects.size
 
   spec subject = survey.subjects[i]
   spec texture = next.textures[i]
   spec blocks = next.blocks_of(texture)
-  spec is_borrowed = survey.loans[i] is not none and survey.sent_whole(i, choices) is none
+  spec is_borrowed = survey.plans[i] is :borrow(_) and survey.sent_whole(i, choices) is none
   claim if is_borrowed {
     subject.price_of_edits(survey.previous, blocks) + 2 < subject.lent_bytes(survey.previous)
   }
