@@ -89,6 +89,11 @@ pub spec fn Offer.is_good(self, choice: Choice) -> Bool {
   @error(choice) <= @limit and (choice is :keep or @error(choice) < @keep)
 }
 
+pub spec fn are_good(offers: [Offer], choices: [Choice]) -> Bool {
+  choices.size == offers.size
+    and every position, offer in offers { offer.is_good(choices[position]) }
+}
+
 fn cheapest_choice(offer: Offer) -> Choice {
   if offer.keep <= offer.limit { :keep } else if offer.half <= offer.limit { :half } else { :fresh }
 }

@@ -102,35 +102,6 @@ pub fn Build.add(edit self, name: Str, dimensions: Dimensions, blocks: [Block]) 
 
 pub fn Build.edit_blocks<E>(edit self, change: fn(edit [Block]) fails E) { change(edit @blocks) }
 
-pub fn Build.replace_blocks(edit self, position: Size, blocks: [Block]) {
-  require position < @textures.size, blocks.size == @textures[position].dimensions.block_count()
-
-  claim @textures == old @textures
-  claim every i, texture in @textures {
-    every at in 0..texture.end - texture.start {
-      @blocks[texture.start + at]
-        == if i == position { blocks[at] } else { (old @blocks)[texture.start + at] }
-    }
-  }
-
-  prove every i in 0..position { @textures[i].end <= @textures[position].start } by {
-    textures_are_apart(self, i, position)
-  }
-
-  prove every i in position + 1..@textures.size { @textures[position].end <= @textures[i].start }
-
-  (start, end) = (@textures[position].start, @textures[position].end)
-  @blocks[start..end].copy_from(blocks)
-}
-
-proof fn textures_are_apart(release: Build, earlier: Int, later: Int) {
-  require 0 <= earlier < later < release.textures.size
-
-  claim release.textures[earlier].end <= release.textures[later].start
-
-  if earlier < later - 1 { textures_are_apart(release, earlier, later - 1) }
-}
-
 // Passes the file's bytes to `add`, a texture at a time.
 pub fn Build.write<E>(self, add: fn([u8]) fails E) {
   var piece = copy magic.bytes

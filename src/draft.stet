@@ -127,6 +127,14 @@ pub spec fn Subject.old_block(self, previous: Build, at: Int) -> Block? {
   previous.block_at(@name, @picture.dimensions, at)
 }
 
+pub spec fn Subject.is_busy(self, previous: Build, standard: Standard, at: Int) -> Bool {
+  0 <= at < @block_count() and standard.is_busy(@picture.tile(at), @old_block(previous, at))
+}
+
+pub spec fn Subject.busy_count(self, previous: Build, standard: Standard) -> Int {
+  range_list(0, @block_count()).count(at => @is_busy(previous, standard, at))
+}
+
 // What the blocks that have a lender's would take, if they were sent.
 pub spec fn Subject.lent_bytes(self, previous: Build) -> Int {
   lender = @lender else return 0

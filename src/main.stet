@@ -10,10 +10,11 @@ import ./artwork
 import ./budget { OverBudget }
 import ./build { Build }
 import ./candidates { Standard }
+import ./outcome { OutOfReach }
 import ./patch
 import ./quality { Decibels, Level }
 import ./report
-import ./update { OutOfReach, Release, Survey }
+import ./update { Release, Survey }
 
 // Encodes game textures so that updates are small.
 type Command =

@@ -6,10 +6,12 @@ import ./budget { OverBudget }
 import ./build { Build, Texture }
 import ./candidates { Standard }
 import ./fit
+import ./outcome { OutOfReach, Outcome }
 import ./patch
 import ./picture { Depth, Dimensions, Picture }
+import ./shipment { Tally }
 import ./tile { Tile }
-import ./update { OutOfReach, Outcome, Release, Survey }
+import ./update { Release, Survey }
 
 const plenty = 1_000_000
 
@@ -132,9 +134,9 @@ fn old_position(installed: Build, art: Art) -> Int? {
   installed.textures.find_where(was => was.name == art.name and was.dimensions == art.dimensions())
 }
 
-fn lender_of(installed: Build, art: Art) -> Texture? {
+fn lender_of(installed: Build, art: Art) -> Int? {
   if old_position(installed, art) is not none { return none }
-  if installed.textures.first_where(was => was.name == art.name) is some(was) { return was }
+  if installed.textures.find_where(was => was.name == art.name) is some(found) { return found }
 
   ranked = installed.textures.filter(was => was.dimensions == art.dimensions()).sorted_by(was => {
     blocks = installed.blocks_of(was)
@@ -142,7 +144,7 @@ fn lender_of(installed: Build, art: Art) -> Texture? {
     (errors.sum(), was.name)
   })
 
-  ranked.first()
+  installed.textures.find(try ranked.first())
 }
 
 // The block that an old texture has at the same x and y as one of the artwork's.
@@ -152,8 +154,8 @@ fn block_under(installed: Build, was: Texture, art: Art, at: Int) -> Block? {
   installed.blocks_of(was)[y / 4 * ((was.dimensions.width + 3) / 4) + x / 4]
 }
 
-fn places_of(installed: Build, art: Art, floor: F64, lender: Texture? = none) -> List<Place> {
-  base = old_position(installed, art).map(position => installed.textures[position]) else lender
+fn places_of(installed: Build, art: Art, floor: F64, lender: Int? = none) -> List<Place> {
+  base = (old_position(installed, art) else lender).map(position => installed.textures[position])
   List.filled_by(art.block_count(), at => {
     wanted = art.tile(at)
     var tried: List<Block> = [fit.afresh(wanted).block]
@@ -182,7 +184,7 @@ fn places_of(installed: Build, art: Art, floor: F64, lender: Texture? = none) ->
 fn saving_of(places: [Place]) -> Int { 16 * places.count(place => place.is_old) - 2 }
 
 // What the floor adds to the overhead. That's the cheaper of two prices if there's a lender.
-fn floor_price_of(places: [Place], lender: Texture?) -> Int {
+fn floor_price_of(places: [Place], lender: Int?) -> Int {
   edits = places.sum(place => place.least_price())
   if lender is none { edits } else { min(edits - saving_of(places), 0) }
 }
@@ -235,19 +237,18 @@ fn release_of(
 // Checks a texture's blocks and its line of the report, and returns what it adds to the overhead.
 fn check_texture(
   places: [Place],
-  lender: Texture?,
+  lender: Int?,
   blocks: [Block],
   outcome: Outcome,
   terms: Terms,
 ) -> Int {
   expect blocks.size == places.size
-  is_whole = lender is not none and outcome.is_new
+  is_whole = outcome.fate is :sent_whole
   shipped = List.filled_by(places.size, at => {
     (place, way) = (places[at], way_of(places[at].wanted, places[at].previous, blocks[at]))
     expect place.allows(way)
-    if is_whole {
-      expect way.error <= place.fresh.error
-    } else {
+    if is_whole { expect way.error <= place.fresh.error }
+    if not is_whole or lender is none {
       expect way.price == 0 or (place.is_old and way.error < place.kept.error)
       if place.kept.decibels >= max(terms.floor, terms.good_enough) { expect way.price == 0 }
     }
@@ -259,8 +260,9 @@ fn check_texture(
 
   worst = shipped.sorted_by(way => way.decibels)[0].decibels
   expect worst - 1e-9 <= outcome.quality.worst_block <= worst + 1e-9
-  expect outcome.lender == if is_whole { none } else { lender?.name }
   if is_whole {
+    if lender is none { return 0 }
+
     // Either the floor costs all that borrowing saves, or the spare bytes could have bought that.
     dearest = places.sum(place => place.dearest_price(terms))
     least = places.sum(place => place.least_price())
@@ -268,9 +270,11 @@ fn check_texture(
     return 0
   }
 
+  // A block that players lack counts as fresh, although it takes no edit.
   counts = [0, 10, 18].map(price => shipped.count(way => way.price == price))
-  beyond = if lender is none { 0 } else { places.count(place => not place.is_old) }
-  expect [outcome.kept + beyond, outcome.halves, outcome.fresh - beyond] == counts
+  beyond = places.count(place => not place.is_old)
+  tally = Tally { kept: counts[0] - beyond, halves: counts[1], fresh: counts[2] + beyond }
+  expect outcome.fate == if lender is some(at) { :borrowed(at, tally) } else { :edited(tally) }
 
   edits = shipped.sum(way => way.price)
   if terms.spare == plenty {
@@ -336,7 +340,7 @@ fn check_release(installed: Build, folder: [Art], terms: Terms) -> Build {
   for i, art in folder {
     outcome = made.outcomes[i]
     expect outcome.name == art.name
-    expect outcome.is_new == (old_position(installed, art) is none and outcome.lender is none)
+    expect (outcome.fate is :edited(_)) == (old_position(installed, art) is not none)
     size += check_texture(
       places[i],
       lenders[i],

@@ -1,11 +1,13 @@
 // What the update command tells the release team.
 import ./build { Build }
+import ./outcome { OutOfReach, Outcome }
 import ./quality
-import ./update { OutOfReach, Outcome, Release }
+import ./shipment { Tally }
+import ./update { Release }
 
 pub fn of_release(release: Release, previous: Build, budget: Int) -> List<Text> {
-  var lines = release.outcomes.map(describe)
-  names = Set.of(release.outcomes.map(outcome => outcome.name))
+  var lines = release.outcomes.map(made => describe(made, previous))
+  names = Set.of(release.outcomes.map(made => made.name))
   for texture in previous.textures {
     if not names.has(texture.name) { lines.push("{texture.name}: removed") }
   }
@@ -14,13 +16,20 @@ pub fn of_release(release: Release, previous: Build, budget: Int) -> List<Text> 
   lines
 }
 
-fn describe(outcome: Outcome) -> Text {
-  origin = if outcome.lender is some(name) { "from {name}; " } else { "" }
-  choices = "{origin}{outcome.kept} kept, {outcome.halves} half, {outcome.fresh} fresh"
-  var line =
-    "{outcome.name}: {if outcome.is_new { "new" } else { choices }}; {outcome.quality.text()}"
-  if outcome.below_floor > 0 { line.add("; {outcome.below_floor} below the floor") }
+fn describe(made: Outcome, previous: Build) -> Text {
+  fate = match made.fate {
+    :edited(tally) => counts(tally)
+    :borrowed(lender, tally) => "from {previous.textures[lender].name}; {counts(tally)}"
+    :sent_whole => "new"
+  }
+
+  var line = "{made.name}: {fate}; {made.quality.text()}"
+  if made.below_floor > 0 { line.add("; {made.below_floor} below the floor") }
   line
+}
+
+fn counts(tally: Tally) -> Text {
+  "{tally.kept} kept, {tally.halves} half, {tally.fresh} fresh"
 }
 
 pub fn over_budget(needed: Int, budget: Int) -> Text {

@@ -10,10 +10,10 @@ import ./candidates { Candidates, Standard }
 import ./draft { Draft, Plan, Subject }
 import ./fit { Fit }
 import ./lenders { Finder }
+import ./outcome { OutOfReach, Outcome }
 import ./patch { Lenders }
 import ./picture { Dimensions, Picture }
-import ./quality { Summary }
-import ./tile { SquaredError }
+import ./shipment { Shipment }
 
 pub type Survey {
   pub readonly previous: read Build,
@@ -21,12 +21,12 @@ pub type Survey {
   pub readonly finder: Finder?,  // This is none unless textures may borrow.
 
   // The new build, if every old block were kept. The two lists have an item for each of its blocks.
-  unedited: Build,
-  offers: List<Offer> = [],
+  pub readonly unedited: Build,
+  pub readonly offers: List<Offer> = [],
   replacements: List<Replacements> = [],
 
   // This has an item for each texture.
-  plans: List<Plan> = [],
+  pub readonly plans: List<Plan> = [],
 
   // What has been added, for the claims to measure against.
   pub readonly subjects: ProofOnly<List<Subject>> = proof_only([]),
@@ -49,22 +49,6 @@ pub type Survey {
 data Replacements { half: Block, fresh: Block }
 
 pub data Release { build: Build, patch: List<u8>, outcomes: List<Outcome> }
-
-// What became of one texture. The numbers count its blocks, but only `below_floor` does if it's
-// new.
-pub data Outcome {
-  name: Text,
-  is_new: Bool,
-  lender: Text?,
-  kept: Size,
-  halves: Size,
-  fresh: Size,
-  below_floor: Size,
-  quality: Summary,
-}
-
-// No candidate for these blocks meets the floor. `texture` is the one that has the worst of them.
-pub data OutOfReach { block_count: Size, texture: Text, best: Summary }
 
 pub fn Survey.new(previous: Build, standard: Standard, borrows: Bool = false) -> Survey {
   claim result.previous == previous and result.standard == standard and result.subjects.is_empty()
@@ -131,23 +115,11 @@ pub fn Survey.release(self, max_bytes: Int, sector_size: Size = 1) -> Release
     }
   }
 
-  // The build has just the textures that were added, and each of their blocks meets the standard.
-  claim if succeeds {
-    has_textures_for(result.build, @subjects) and @is_met_by(result.build, result.outcomes)
-  }
+  // The build has just the textures that were added. Each meets the standard, borrows only if
+  // that's cheaper, and has its busy blocks counted in the report.
+  claim if succeeds { @is_met_by(result.build, result.outcomes, @subjects.size) }
 
-  // A texture borrows only if its edits, and naming its lender, cost less than the blocks it's
-  // lent.
-  claim if succeeds {
-    every i, subject in @subjects {
-      if subject.lender is not none and not result.outcomes[i].is_new {
-        blocks = result.build.blocks_of(result.build.textures[i])
-        subject.price_of_edits(@previous, blocks) + 2 < subject.lent_bytes(@previous)
-      }
-    }
-  }
-
-  // A release is refused for just two reasons, and the report owns up to every busy block.
+  // A release is refused for just two reasons.
   claim (fails OutOfReach { .. }) == (not @standard.allows_busy and @has_busy_block())
   claim if not fails OutOfReach { .. } {
     price = patch.overhead(@previous, @unedited, lenders_of(@plans)) + budget.least_price(@offers)
@@ -155,15 +127,8 @@ pub fn Survey.release(self, max_bytes: Int, sector_size: Size = 1) -> Release
     if least <= max_bytes { succeeds } else { fails OverBudget { needed } and needed == least }
   }
 
-  claim if succeeds {
-    result.outcomes.size == @subjects.size and every i, subject in @subjects {
-      result.outcomes[i].name == subject.name
-        and result.outcomes[i].below_floor == @busy_count(subject)
-    }
-  }
-
   proof only_busy_blocks_are_out_of_reach(self)
-  if @out_of_reach() is some(refusal) { fail refusal }
+  if outcome.out_of_reach(self) is some(refusal) { fail refusal }
 
   overhead = patch.overhead(@previous, @unedited, lenders_of(@plans))
   usable = max_bytes - max_bytes % sector_size
@@ -171,8 +136,12 @@ pub fn Survey.release(self, max_bytes: Int, sector_size: Size = 1) -> Release
     fail OverBudget { needed: (overhead + refusal.needed).round_up(sector_size) }
   }
 
-  next = @build_with(choices)
-  lenders = lenders_of(@plans).filter((i, _) => @sent_whole(i, choices) is none)
+  (next, outcomes) = @ship(choices)
+  var lenders = Map<Size, Size>()
+  for i, made in outcomes {
+    if made.fate is :borrowed(lender, _) { lenders[i] = lender }
+  }
+
   var file = patch.between(@previous, next, lenders)
   patch.pad(edit file, sector_size)
 
@@ -180,21 +149,6 @@ pub fn Survey.release(self, max_bytes: Int, sector_size: Size = 1) -> Release
   if file.size > max_bytes { panic("the patch costs more than its choices did") }
   patched = patch.apply(@previous, file) catch _ { panic("the patch doesn't apply") }
   if patched != next { panic("the patch doesn't give the new build") }
-
-  outcomes = List.filled_by(next.textures.size, i => @outcome(i, choices))
-  proof good_choices_meet_the_standard(self, choices, next, outcomes)
-  prove every i, subject in @subjects { outcomes[i].below_floor == @busy_count(subject) } by {
-    only_busy_blocks_are_below_the_floor(self, choices, i)
-  }
-
-  prove every i, subject in @subjects {
-    if subject.lender is not none and not outcomes[i].is_new {
-      subject.price_of_edits(@previous, next.blocks_of(next.textures[i])) + 2
-        < subject.lent_bytes(@previous)
-    }
-  } by {
-    borrowing_is_cheaper(self, choices, next, i)
-  }
 
   Release { build: next, patch: file, outcomes }
 }
@@ -208,100 +162,33 @@ fn lenders_of(plans: [Plan]) -> Lenders {
   lenders
 }
 
-// Returns the blocks to send if these choices cost a texture all that its loan saves.
-fn Survey.sent_whole(self, i: Size, choices: [Choice]) -> [Fit]? {
-  require i < @plans.size, choices.size == @offers.size
+// Returns the build that these choices give, and what became of each of its textures.
+fn Survey.ship(self, choices: [Choice]) -> (Build, List<Outcome>) {
+  proved require budget.are_good(@offers, choices)
 
-  :borrow(loan) = @plans[i] else return none
-  texture = @unedited.textures[i]
-  price = choices[texture.start..texture.end].sum(choice => choice.price)
-  if loan.is_worthwhile(price) { none } else { loan.best[..] }
-}
+  claim @is_met_by(result.0, result.1, @subjects.size)
 
-fn Survey.out_of_reach(self) -> OutOfReach? {
-  claim (result is none) == @offers.all(offer => offer.is_reachable())
+  var next = Build.new(), outcomes = List<Outcome>()
+  for i, texture in @unedited.textures {
+    invariant @is_met_by(next, outcomes, i)
 
-  block_count = @offers.count(offer => not offer.is_reachable())
-  if block_count == 0 { return none }
-
-  refusals = @unedited.textures.map(texture => {
-    best = quality.summarize(texture.dimensions, at => @offers[texture.start + at].least_error())
-    OutOfReach { block_count, texture: texture.name, best }
-  })
-
-  refusals.min_by(refusal => refusal.best.worst_block)
-}
-
-fn Survey.build_with(self, choices: [Choice]) -> Build {
-  require choices.size == @offers.size
-
-  claim @gives(choices, result, @plans.size)
-
-  var next = copy @unedited
-  next.edit_blocks((edit blocks) => {
-    for position, choice in choices {
-      match choice {
-        :keep => {}
-        :half => blocks[position] = @replacements[position].half
-        :fresh => blocks[position] = @replacements[position].fresh
-      }
-    }
-  })
-
-  // Spare budget may have made a texture as dear as it would be whole.
-  for i in 0..@plans.size {
-    invariant @gives(choices, next, i)
-
-    if @sent_whole(i, choices) is some(best) {
-      next.replace_blocks(i, best.map(found => found.block))
-    }
+    shipped = Shipment(self, i, choices)
+    next.add(texture.name, texture.dimensions, shipped.blocks)
+    outcomes.push(Outcome(texture, shipped, @standard.floor))
   }
 
-  next
+  (next, outcomes)
 }
 
-fn Survey.outcome(self, i: Size, all_choices: [Choice]) -> Outcome {
-  require i < @plans.size, all_choices.size == @offers.size
+// Returns the block that a choice stands for, at one position of the build.
+pub fn Survey.block_for(self, position: Size, choice: Choice) -> Block {
+  require position < @offers.size
 
-  claim @describes(i, all_choices, result)
-
-  texture = @unedited.textures[i]
-  (dimensions, choices) = (texture.dimensions, all_choices[texture.start..texture.end])
-  errors = @errors_after(i, all_choices)
-  var below_floor: Size = 0
-  for at, error in errors {
-    invariant below_floor
-      == range_list(0, at).count(done => @is_below_floor(dimensions, errors, done))
-
-    if error > @standard.floor.limit(dimensions.pixels_in(at)) { below_floor += 1 }
+  match choice {
+    :keep => @unedited.blocks[position]
+    :half => @replacements[position].half
+    :fresh => @replacements[position].fresh
   }
-
-  // The layout carries the blocks that are beyond a lender, so the budget took them as kept.
-  var lender: Text? = none, beyond = 0
-  if @plans[i] is :borrow(loan) and @sent_whole(i, all_choices) is none {
-    lent = @previous.textures[loan.lender]
-    (lender, beyond) = (lent.name, choices.size - dimensions.blocks_shared_with(lent.dimensions))
-  }
-
-  Outcome {
-    name: texture.name,
-    is_new: lender is none and @previous.find(texture.name, dimensions) is none,
-    lender,
-    kept: choices.count(choice => choice is :keep) - beyond,
-    halves: choices.count(choice => choice is :half),
-    fresh: choices.count(choice => choice is :fresh) + beyond,
-    below_floor,
-    quality: quality.summarize(dimensions, at => errors[at]),
-  }
-}
-
-// Returns the error that each of a texture's blocks ships with.
-fn Survey.errors_after(self, i: Size, choices: [Choice]) -> List<SquaredError> {
-  require i < @plans.size, choices.size == @offers.size
-
-  if @sent_whole(i, choices) is some(best) { return best.map(found => found.error) }
-  (start, end) = (@unedited.textures[i].start, @unedited.textures[i].end)
-  List.filled_by(end - start, at => @offers[start + at].error(choices[start + at]))
 }
 
 // ## A release, as the claims describe it
@@ -313,84 +200,27 @@ spec fn has_textures_for(release: Build, subjects: [Subject]) -> Bool {
   }
 }
 
-spec fn Survey.is_met_by(self, release: Build, outcomes: [Outcome]) -> Bool {
-  require has_textures_for(release, @subjects)
+// Whether the build and the report are right for the first `count` textures, and have no others.
+spec fn Survey.is_met_by(self, next: Build, outcomes: [Outcome], count: Int) -> Bool {
+  require 0 <= count <= @subjects.size
 
-  outcomes.size == @subjects.size and every i, subject in @subjects {
-    every at in 0..subject.block_count() {
-      shipped = release.blocks[release.textures[i].start + at]
-      (artwork, had) = (subject.picture.tile(at), subject.old_block(@previous, at))
-      @standard.allows(artwork, had, shipped)
-        and if outcomes[i].is_new {
-          candidates.is_as_good_as_fresh(artwork, shipped)
-        } else {
-          candidates.is_kept_or_better(artwork, had, shipped)
-        }
+  has_textures_for(next, @subjects[..count])
+    and outcomes.size == count
+    and every i, made in outcomes {
+      (subject, blocks) = (@subjects[i], next.blocks_of(next.textures[i]))
+      shipment.meets_standard(subject, @previous, @standard, made.fate, blocks)
+        and shipment.is_cheaper_if_borrowed(subject, @previous, made.fate, blocks)
+        and made.name == subject.name
+        and made.below_floor == subject.busy_count(@previous, @standard)
     }
-  }
-}
-
-spec fn Survey.is_busy(self, subject: Subject, at: Int) -> Bool {
-  0 <= at < subject.block_count()
-    and @standard.is_busy(subject.picture.tile(at), subject.old_block(@previous, at))
 }
 
 spec fn Survey.has_busy_block(self) -> Bool {
   any subject in @subjects {
-    any at in 0..subject.block_count() { @is_busy(subject, at) }
+    any at in 0..subject.block_count() { subject.is_busy(@previous, @standard, at) }
   }
-}
-
-spec fn Survey.busy_count(self, subject: Subject) -> Int {
-  range_list(0, subject.block_count()).count(at => @is_busy(subject, at))
-}
-
-// Whether this is the report on the ith texture, after these choices.
-spec fn Survey.describes(self, i: Int, choices: [Choice], outcome: Outcome) -> Bool {
-  require 0 <= i < @plans.size, choices.size == @offers.size
-
-  texture = @unedited.textures[i]
-  is_borrowed = @plans[i] is :borrow(_) and @sent_whole(i, choices) is none
-  outcome.name == texture.name
-    and (outcome.lender is not none) == is_borrowed
-    and outcome.is_new == (@plans[i] is not :edit_old and not is_borrowed)
-    and outcome.below_floor == @count_below_floor(texture.dimensions, @errors_after(i, choices))
-}
-
-spec fn Survey.count_below_floor(self, dimensions: Dimensions, errors: [SquaredError]) -> Int {
-  range_list(0, dimensions.block_count()).count(at => @is_below_floor(dimensions, errors, at))
-}
-
-spec fn Survey.is_below_floor(
-  self,
-  dimensions: Dimensions,
-  errors: [SquaredError],
-  at: Int,
-) -> Bool {
-  0 <= at < dimensions.block_count()
-    and errors.get(at) is some(error)
-    and error > @standard.floor.limit(dimensions.pixels_in(at))
 }
 
 spec fn Replacements.with_offer(self, offer: Offer, kept: Block) -> Candidates {
   Candidates { offer, kept, half: @half, fresh: @fresh }
-}
-
-// Whether the build has the block that each choice stands for, except in those of the first `count`
-// textures that are sent whole.
-spec fn Survey.gives(self, choices: [Choice], next: Build, count: Int) -> Bool {
-  next.textures == @unedited.textures
-    and choices.size == @offers.size
-    and every i, texture in next.textures {
-      every at in 0..texture.end - texture.start {
-        position = texture.start + at
-        found = @replacements[position].with_offer(@offers[position], @unedited.blocks[position])
-        next.blocks[position]
-          == if i < count and @sent_whole(i, choices) is some(best) {
-            best[at].block
-          } else {
-            found.chosen(choices[position])
-          }
-      }
-    }
 }

@@ -1,6 +1,7 @@
 import random
 import ./fit
 import ./picture { Dimensions }
+import ./shipment { Tally }
 import ./tile { Tile }
 
 // Three blocks by two, of which four hang over an edge.
@@ -113,7 +114,8 @@ test "textures share the budget, and the one that changed most gets it" {
   (dark, dim, bright) = (gradient(0), gradient(5), gradient(40))
   installed = first_build([dark, dark])
   made = survey_of(installed, [dim, bright], Standard(0.0, 50.0)).release(73 + 7 * 10)
-  expect made.outcomes.map(outcome => (outcome.kept, outcome.halves)) == [(5, 1), (0, 6)]
+  expect made.outcomes.map(one => one.fate)
+    == [:edited(Tally { kept: 5, halves: 1 }), :edited(Tally { halves: 6 })]
 }
 
 test "a floor that the format can't reach is refused, unless busy blocks are allowed" {
