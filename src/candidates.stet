@@ -20,8 +20,8 @@ fn Standard.allow_for_busy(self, offer: Offer) -> Offer {
   Offer { ..offer, limit: min(offer.fresh + offer.fresh / 4, tile.max_error) }
 }
 
-// `offer` has the error of each of these blocks. `kept` is the one that ships if nothing is bought.
-pub data Candidates { offer: Offer, kept: Block, half: Block, fresh: Block }
+// `offer` has the error of each of these blocks, and of the one that they would replace.
+pub data Candidates { offer: Offer, half: Block, fresh: Block }
 
 // For a block that players already have.
 pub fn for_old_block(artwork: Tile, previous: Block, standard: Standard) -> Candidates {
@@ -31,7 +31,7 @@ pub fn for_old_block(artwork: Tile, previous: Block, standard: Standard) -> Cand
   claim result.half.colors == previous.colors or result.half.indexes == previous.indexes
   claim standard.allows_busy or result.offer.limit == standard.floor.limit(artwork.pixel_count())
   claim is_held_to(standard, result.offer, artwork, best_error(artwork, previous))
-  claim result.kept == previous and standard.is_true_offer(artwork, previous, result)
+  claim standard.is_true_offer(artwork, previous, previous, result)
 
   pixels = artwork.pixel_count()
   kept = fit.measure(artwork, previous)
@@ -48,45 +48,42 @@ pub fn for_old_block(artwork: Tile, previous: Block, standard: Standard) -> Cand
   }
 
   offer = Offer { keep: kept.error, half: half.error, fresh: fresh.error, limit: floor }
-  Candidates {
-    offer: standard.allow_for_busy(offer),
-    kept: previous,
-    half: half.block,
-    fresh: fresh.block,
-  }
+  Candidates { offer: standard.allow_for_busy(offer), half: half.block, fresh: fresh.block }
 }
 
 // For a block of a new texture, which the patch's layout carries whatever the budget.
 pub fn for_new_block(artwork: Tile, standard: Standard) -> Candidates {
   claim result.offer.keep == artwork.error_of(result.fresh)
   claim is_held_to(standard, result.offer, artwork, fit.afresh(artwork).error)
-  claim result.kept == fit.afresh(artwork).block and standard.is_true_offer(artwork, none, result)
+  claim result.fresh == fit.afresh(artwork).block
+  claim standard.is_true_offer(artwork, none, result.fresh, result)
 
   found = settled(fit.afresh(artwork), standard.floor.limit(artwork.pixel_count()))
   Candidates { ..found, offer: standard.allow_for_busy(found.offer) }
 }
 
-// One block of a texture that has a lender. `best` ships if the texture is sent whole after all,
-// since any block then costs the same.
-pub data Borrowed { found: Candidates, best: Fit }
+// One block of a texture that has a lender. `kept` ships if nothing is bought, and `best` if the
+// texture is sent whole after all, since any block then costs the same.
+pub data Borrowed { kept: Block, found: Candidates, best: Fit }
 
 // `lent` is none for a block that's beyond the lender.
 pub fn for_borrower(artwork: Tile, lent: Block?, standard: Standard) -> Borrowed {
-  claim lent is none or lent == result.found.kept
-  claim standard.is_true_offer(artwork, lent, result.found)
-  claim standard.is_true_offer(artwork, lent, result.only_best())
+  claim lent is none or lent == result.kept
+  claim standard.is_true_offer(artwork, lent, result.kept, result.found)
+  claim standard.is_true_offer(artwork, lent, result.best.block, result.only_best())
   claim standard.is_best(artwork, lent, result.best)
 
   kept = lent else {
     found = for_new_block(artwork, standard)
-    return Borrowed { found, best: Fit { block: found.fresh, error: found.offer.fresh } }
+    best = Fit { block: found.fresh, error: found.offer.fresh }
+    return Borrowed { kept: found.fresh, found, best }
   }
 
   // `found` has no fresh encoding if the lent block is good enough.
   found = for_old_block(artwork, kept, standard)
   unchanged = Fit { block: kept, error: found.offer.keep }
   half = Fit { block: found.half, error: found.offer.half }
-  Borrowed { found, best: better(fit.afresh(artwork), better(unchanged, half)) }
+  Borrowed { kept, found, best: better(fit.afresh(artwork), better(unchanged, half)) }
 }
 
 pub fn Borrowed.only_best(self) -> Candidates { settled(@best, @found.offer.limit) }
@@ -95,7 +92,6 @@ pub fn Borrowed.only_best(self) -> Candidates { settled(@best, @found.offer.limi
 fn settled(only: Fit, limit: SquaredError) -> Candidates {
   Candidates {
     offer: Offer { keep: only.error, half: only.error, fresh: only.error, limit },
-    kept: only.block,
     half: only.block,
     fresh: only.block,
   }
@@ -123,21 +119,22 @@ spec fn is_held_to(standard: Standard, offer: Offer, artwork: Tile, best: Int) -
   offer.is_reachable() and offer.limit == min(5 * fit.afresh(artwork).error / 4, tile.max_error)
 }
 
-// Whether the offer has the errors of these very blocks, and the right limit. `previous` is none if
-// players have no block for this place.
+// Whether the offer has the errors of these very blocks, and the right limit. `kept` is what ships
+// if nothing is bought, and `previous` is none if players have no block for this place.
 pub spec fn Standard.is_true_offer(
   self,
   artwork: Tile,
   previous: Block?,
+  kept: Block,
   found: Candidates,
 ) -> Bool {
   opaque
 
   offer = found.offer
-  offer.keep == artwork.error_of(found.kept)
+  offer.keep == artwork.error_of(kept)
     and offer.half == artwork.error_of(found.half)
     and offer.fresh == artwork.error_of(found.fresh)
-    and (found.half.colors == found.kept.colors or found.half.indexes == found.kept.indexes)
+    and (found.half.colors == kept.colors or found.half.indexes == kept.indexes)
     and (offer.least_error() > @floor.limit(artwork.pixel_count())) == @is_busy(artwork, previous)
     and is_held_to(self, offer, artwork, least_error(artwork, previous))
     and (offer.keep <= offer.limit or hides_no_half(offer, artwork, previous))
@@ -192,18 +189,19 @@ pub proof fn good_choice_is_allowed(
   standard: Standard,
   artwork: Tile,
   previous: Block?,
+  kept: Block,
   found: Candidates,
   choice: Choice,
 ) {
-  require standard.is_true_offer(artwork, previous, found), found.offer.is_good(choice)
+  require standard.is_true_offer(artwork, previous, kept, found), found.offer.is_good(choice)
 
-  claim standard.allows(artwork, previous, found.chosen(choice))
-  claim is_kept_or_better(artwork, found.kept, found.chosen(choice))
+  claim standard.allows(artwork, previous, found.chosen(kept, choice))
+  claim is_kept_or_better(artwork, kept, found.chosen(kept, choice))
 }
 
-pub spec fn Candidates.chosen(self, choice: Choice) -> Block {
+pub spec fn Candidates.chosen(self, kept: Block, choice: Choice) -> Block {
   match choice {
-    :keep => @kept
+    :keep => kept
     :half => @half
     :fresh => @fresh
   }

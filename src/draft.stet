@@ -13,11 +13,9 @@ import ./picture { Picture }
 // A texture of the next build. `lender` is a position in the old one.
 pub data Subject { name: Text, picture: Picture, lender: Size? }
 
-// How the patch is to carry a texture.
-pub type Plan =
-  | edit_old  // players have it under this name and size
-  | borrow(Loan)
-  | send_whole
+// How the patch is to carry a texture. `old_position` is where players have it, under the same name
+// and size.
+pub type Plan = edit_old(old_position: Size) | borrow(Loan) | send_whole
 
 // `saving` is how much less of the patch a texture takes if it borrows, before any edit. `best` is
 // what to send if the edits use that up.
@@ -27,7 +25,15 @@ pub data Loan { lender: Size, saving: Int, best: List<Fit> }
 // pass it with the edits that the floor needs, and again with those that the budget has bought.
 pub fn Loan.is_worthwhile(self, price_of_edits: Int) -> Bool { price_of_edits < @saving }
 
-pub data Draft { plan: Plan, blocks: List<Candidates> }
+// `found` has an item for each block. So does `own_blocks`, unless the plan is to edit the old
+// ones, since copying those would slow an update.
+pub data Draft { plan: Plan, found: List<Candidates>, own_blocks: List<Block> = [] }
+
+// Returns the blocks that ship if nothing is bought.
+pub fn Draft.kept(self, previous: Build) -> [Block] {
+  :edit_old(old_position) = @plan else return @own_blocks
+  previous.blocks_of(previous.textures[old_position])
+}
 
 pub fn Draft.new(subject: Subject, previous: Build, standard: Standard) -> Draft {
   require subject.has_fair_lender(previous)
@@ -37,17 +43,17 @@ pub fn Draft.new(subject: Subject, previous: Build, standard: Standard) -> Draft
   if subject.lender is some(lender) { return with_lender(subject, lender, previous, standard) }
 
   (artwork, count) = (subject.picture, subject.picture.dimensions.block_count())
-  position = previous.find(subject.name, artwork.dimensions) else {
-    blocks = parallel.filled_by(count, at => candidates.for_new_block(artwork.tile(at), standard))
-    return Draft { plan: :send_whole, blocks }
+  if previous.find(subject.name, artwork.dimensions) is some(old_position) {
+    old_blocks = previous.blocks_of(previous.textures[old_position])
+    found = parallel.filled_by(count, at => {
+      candidates.for_old_block(artwork.tile(at), old_blocks[at], standard)
+    })
+
+    return Draft { plan: :edit_old(old_position), found }
   }
 
-  old_blocks = previous.blocks_of(previous.textures[position])
-  blocks = parallel.filled_by(count, at => {
-    candidates.for_old_block(artwork.tile(at), old_blocks[at], standard)
-  })
-
-  Draft { plan: :edit_old, blocks }
+  found = parallel.filled_by(count, at => candidates.for_new_block(artwork.tile(at), standard))
+  Draft { plan: :send_whole, found, own_blocks: found.map(options => options.fresh) }
 }
 
 fn with_lender(subject: Subject, lender: Size, previous: Build, standard: Standard) -> Draft {
@@ -63,9 +69,11 @@ fn with_lender(subject: Subject, lender: Size, previous: Build, standard: Standa
   saving = patch.saving(previous, lender, dimensions)
   loan = Loan { lender, saving, best: blocks.map(options => options.best) }
   if loan.is_worthwhile(budget.floor_price(blocks.map(options => options.found.offer))) {
-    Draft { plan: :borrow(loan), blocks: blocks.map(options => options.found) }
+    found = blocks.map(options => options.found)
+    Draft { plan: :borrow(loan), found, own_blocks: blocks.map(options => options.kept) }
   } else {
-    Draft { plan: :send_whole, blocks: blocks.map(options => options.only_best()) }
+    found = blocks.map(options => options.only_best())
+    Draft { plan: :send_whole, found, own_blocks: loan.best.map(best => best.block) }
   }
 }
 
@@ -79,14 +87,18 @@ pub fn Subject.has_fair_lender(self, previous: Build) -> Bool {
 
 pub spec fn Draft.is_true_to(self, subject: Subject, previous: Build, standard: Standard) -> Bool {
   subject.allows_plan(previous, standard, @plan)
-    and @blocks.size == subject.block_count()
-    and every at, found in @blocks { subject.has_candidates(previous, standard, @plan, at, found) }
+    and @kept(previous).size == subject.block_count()
+    and @found.size == subject.block_count()
+    and every at, found in @found {
+      subject.has_candidates(previous, standard, @plan, at, @kept(previous)[at], found)
+    }
 }
 
 // Just the textures that players have are edited, and each block that a loan holds in reserve was
 // measured on the pixels that it stands for.
 pub spec fn Subject.allows_plan(self, previous: Build, standard: Standard, plan: Plan) -> Bool {
-  (plan is :edit_old) == (previous.find(@name, @picture.dimensions) is not none)
+  position = if plan is :edit_old(old_position) { some(old_position) } else { none }
+  position == previous.find(@name, @picture.dimensions)
     and if plan is :borrow(loan) {
       @lender == loan.lender
         and loan.saving <= @lent_bytes(previous) - 2
@@ -104,16 +116,17 @@ pub spec fn Subject.has_candidates(
   standard: Standard,
   plan: Plan,
   at: Int,
+  kept: Block,
   found: Candidates,
 ) -> Bool {
   require 0 <= at < @block_count()
 
   (artwork, had) = (@picture.tile(at), @old_block(previous, at))
-  standard.is_true_offer(artwork, had, found)
+  standard.is_true_offer(artwork, had, kept, found)
     and if plan is :send_whole {
-      candidates.is_as_good_as_fresh(artwork, found.kept)
+      candidates.is_as_good_as_fresh(artwork, kept)
     } else {
-      had is none or had == found.kept
+      had is none or had == kept
     }
 }
 

@@ -26,7 +26,7 @@ pub fn Shipment.new(survey: Survey, i: Size, all_choices: [Choice]) -> Shipment 
   texture = survey.unedited.textures[i]
   (start, choices) = (texture.start, all_choices[texture.start..texture.end])
   fate: Fate = match survey.plans[i] {
-    :edit_old => :edited(Tally(choices, has_old_block: _ => true))
+    :edit_old(_) => :edited(Tally(choices, has_old_block: _ => true))
     :send_whole => :sent_whole
     :borrow(loan) if loan.is_worthwhile(choices.sum(choice => choice.price)) => {
       lent = survey.previous.textures[loan.lender].dimensions

@@ -41,8 +41,8 @@ pub type Survey {
   claim every i, subject in @subjects {
     every at in 0..subject.block_count() {
       position = @unedited.textures[i].start + at
-      found = @replacements[position].with_offer(@offers[position], @unedited.blocks[position])
-      subject.has_candidates(@previous, @standard, @plans[i], at, found)
+      found = @replacements[position].with_offer(@offers[position])
+      subject.has_candidates(@previous, @standard, @plans[i], at, @unedited.blocks[position], found)
     }
   }
 
@@ -71,11 +71,11 @@ pub fn Survey.add(edit self, name: Str, artwork: Picture) {
   }
 
   subject = Subject { name, picture: artwork, lender: @lender_for(name, artwork) }
-  Draft { plan, blocks } = Draft(subject, @previous, @standard)
+  drafted = Draft(subject, @previous, @standard)
   @subjects = proof_only(@subjects + [subject])
-  @plans.push(plan)
-  @unedited.add(name, artwork.dimensions, blocks.map(found => found.kept))
-  record(blocks, edit @offers, edit @replacements)
+  @unedited.add(name, artwork.dimensions, drafted.kept(@previous))
+  record(drafted.found, edit @offers, edit @replacements)
+  @plans.push(take drafted.plan)
 }
 
 fn Survey.lender_for(edit self, name: Str, artwork: Picture) -> Size? {
@@ -221,6 +221,6 @@ spec fn Survey.has_busy_block(self) -> Bool {
   }
 }
 
-spec fn Replacements.with_offer(self, offer: Offer, kept: Block) -> Candidates {
-  Candidates { offer, kept, half: @half, fresh: @fresh }
+spec fn Replacements.with_offer(self, offer: Offer) -> Candidates {
+  Candidates { offer, half: @half, fresh: @fresh }
 }
