@@ -14,7 +14,8 @@ import ./outcome { OutOfReach }
 import ./patch
 import ./quality { Decibels, Level }
 import ./report
-import ./update { Release, Survey }
+import ./survey { Survey }
+import ./update { Release }
 
 // Encodes game textures so that updates are small.
 type Command =
@@ -146,18 +147,18 @@ fn encode(art: cli.File, out: cli.File) {
 fn make_update(art: cli.File, options: UpdateOptions) {
   // Nothing is written unless there's a release that has passed its checks.
   claim before save_build(saved, place) {
-    last Survey.release returned made and place.path() == options.out.path() and saved == made.build
+    last update.release returned made and place.path() == options.out.path() and saved == made.build
   }
 
   claim before io.save(path, saved, _) {
-    last Survey.release returned made
+    last update.release returned made
       and path == options.patch.path()
       and (saved == made.patch or saved.is_empty())
   }
 
   // An update that succeeds has saved that release's complete patch, where it was asked to.
   claim if succeeds {
-    last Survey.release returned made
+    last update.release returned made
       and last io.save(path, saved, _) returned _
       and path == options.patch.path()
       and saved == made.patch
@@ -170,10 +171,10 @@ fn make_update(art: cli.File, options: UpdateOptions) {
   claim before io.save(_, _, _) { options.is_ready_to_save() }
 
   // No release is made from artwork that has a link in it.
-  claim before Survey.release(_, _, _) { artwork.found_no_link() }
+  claim before update.release(_, _, _) { artwork.found_no_link() }
 
   // The release is made on the terms that were asked for.
-  claim before Survey.release(asked, limit, sector_size) {
+  claim before update.release(asked, limit, sector_size) {
     limit == options.budget.bytes
       and sector_size == options.pad.bytes
       and asked.standard.floor == Level(options.floor)
@@ -188,7 +189,7 @@ fn make_update(art: cli.File, options: UpdateOptions) {
   standard = Standard(options.floor, options.good_enough, options.allow_busy)
   var survey = Survey(previous, standard, options.borrow)
   artwork.each_picture(art.path(), previous, (name, picture) => survey.add(name, picture))
-  release = survey.release(max_bytes, options.pad.bytes) catch e {
+  release = update.release(survey, max_bytes, options.pad.bytes) catch e {
     fail match e {
       OverBudget(over) => NoRelease {
         exit_code: 3,

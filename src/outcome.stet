@@ -4,7 +4,7 @@ import ./picture { Dimensions }
 import ./quality { Level, Summary }
 import ./shipment { Fate, Shipment }
 import ./tile { SquaredError }
-import ./update { Survey }
+import ./survey { Survey }
 
 // What became of one texture. `below_floor` counts its blocks.
 pub data Outcome { name: Text, fate: Fate, below_floor: Size, quality: Summary }

@@ -10,8 +10,9 @@ import ./outcome { OutOfReach, Outcome }
 import ./patch
 import ./picture { Depth, Dimensions, Picture }
 import ./shipment { Tally }
+import ./survey { Survey }
 import ./tile { Tile }
-import ./update { Release, Survey }
+import ./update { Release }
 
 const plenty = 1_000_000
 
@@ -231,7 +232,7 @@ fn release_of(
     survey.add(art.name, artwork)
   }
 
-  survey.release(max_bytes, sector_size)
+  update.release(survey, max_bytes, sector_size)
 }
 
 // Checks a texture's blocks and its line of the report, and returns what it adds to the overhead.

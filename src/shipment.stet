@@ -5,7 +5,7 @@ import ./build { Build }
 import ./candidates { Standard }
 import ./draft { Subject }
 import ./tile { SquaredError }
-import ./update { Survey }
+import ./survey { Survey }
 
 // How the patch carries a texture. `lender` is a position in the old build.
 pub type Fate = edited(Tally) | borrowed(lender: Size, Tally) | sent_whole

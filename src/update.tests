@@ -1,6 +1,8 @@
 import random
+import ./block { Block }
+import ./candidates { Standard }
 import ./fit
-import ./picture { Dimensions }
+import ./picture { Dimensions, Picture }
 import ./shipment { Tally }
 import ./tile { Tile }
 
@@ -44,7 +46,7 @@ fn survey_of(previous: Build, pictures: [List<u8>?], standard: Standard) -> Surv
 }
 
 fn first_build(pictures: [List<u8>?]) -> Build {
-  survey_of(Build.new(), pictures, Standard(0.0, 0.0)).release(plenty).build
+  release(survey_of(Build.new(), pictures, Standard(0.0, 0.0)), plenty).build
 }
 
 // Measures what a player sees, a pixel at a time, and returns the lowest PSNR of any block.
@@ -71,11 +73,11 @@ test "every rule holds over a series of releases" (history: [([Painting?; 3], u8
     pictures = paintings.map(slot => slot.map(painting => paint(painting)))
     survey = survey_of(installed, pictures, Standard(36.0, 45.0))
     var needed = 0
-    _ = survey.release(0) catch OverBudget(refusal) { needed = refusal.needed }
-    expect survey.release(needed - 1) fails OverBudget { .. }
-    expect survey.release(needed).patch.size == needed
+    _ = release(survey, 0) catch OverBudget(refusal) { needed = refusal.needed }
+    expect release(survey, needed - 1) fails OverBudget { .. }
+    expect release(survey, needed).patch.size == needed
 
-    made = survey.release(needed + spare)
+    made = release(survey, needed + spare)
     expect made.patch.size <= needed + spare
     installed = patch.apply(installed, made.patch)
     expect installed.bytes() == made.build.bytes()
@@ -93,7 +95,7 @@ test "small changes can't add up unnoticed" {
   var shades_sent = List<Int>()
   for shade in 1..=12 {
     wanted = gradient(shade)
-    made = survey_of(installed, [wanted], Standard(36.0, 36.0)).release(plenty)
+    made = release(survey_of(installed, [wanted], Standard(36.0, 36.0)), plenty)
     if made.build != installed { shades_sent.push(shade) }
     installed = made.build
     expect worst_block(installed, 0, wanted) >= 36.0
@@ -107,13 +109,13 @@ test "nothing is sent for artwork that hasn't changed" (painting: Painting) {
   wanted = paint(painting, noise_scale: 20)
   installed = first_build([wanted])
   strictest = Standard(99.0, 99.0, allows_busy: true)
-  expect survey_of(installed, [wanted], strictest).release(plenty).build == installed
+  expect release(survey_of(installed, [wanted], strictest), plenty).build == installed
 }
 
 test "textures share the budget, and the one that changed most gets it" {
   (dark, dim, bright) = (gradient(0), gradient(5), gradient(40))
   installed = first_build([dark, dark])
-  made = survey_of(installed, [dim, bright], Standard(0.0, 50.0)).release(73 + 7 * 10)
+  made = release(survey_of(installed, [dim, bright], Standard(0.0, 50.0)), 73 + 7 * 10)
   expect made.outcomes.map(one => one.fate)
     == [:edited(Tally { kept: 5, halves: 1 }), :edited(Tally { halves: 6 })]
 }
@@ -122,11 +124,13 @@ test "a floor that the format can't reach is refused, unless busy blocks are all
   smooth = gradient(0)
   busy = paint(Painting { shade: 0, slope: 3, noise: 3 }, noise_scale: 20)
   installed = if each(true, false) { first_build([smooth, smooth]) } else { Build.new() }
-  expect survey_of(installed, [smooth, busy], Standard(45.0, 45.0))
-    .release(plenty) fails OutOfReach { block_count: 6, texture: "1", .. }
+  expect release(
+    survey_of(installed, [smooth, busy], Standard(45.0, 45.0)),
+    plenty,
+  ) fails OutOfReach { block_count: 6, texture: "1", .. }
 
   lenient = Standard(45.0, 45.0, allows_busy: true)
-  made = survey_of(installed, [smooth, busy], lenient).release(plenty)
+  made = release(survey_of(installed, [smooth, busy], lenient), plenty)
   expect made.outcomes.map(outcome => outcome.below_floor) == [0, 6]
 }
 
@@ -175,7 +179,7 @@ fn Relighting.best_floors(self) -> List<F64> {
 }
 
 fn smallest_budget(survey: Survey) -> Int {
-  _ = survey.release(0) catch OverBudget(refusal) { return refusal.needed }
+  _ = release(survey, 0) catch OverBudget(refusal) { return refusal.needed }
   panic("no patch is empty")
 }
 
@@ -187,7 +191,7 @@ test "every block that can reach the floor is paid for, and ships at it" (
   for floor in change.best_floors() {
     lenient = Standard(floor, F64(change.good_enough), allows_busy: true)
     survey = survey_of(installed, [change.artwork()], lenient)
-    made = survey.release(smallest_budget(survey) + spare)
+    made = release(survey, smallest_budget(survey) + spare)
 
     var needed = 73, busy_count = 0
     for at, artwork in tiles {
@@ -204,7 +208,7 @@ test "every block that can reach the floor is paid for, and ships at it" (
 
     var refused_count = 0
     strict = survey_of(installed, [change.artwork()], Standard(floor, F64(change.good_enough)))
-    _ = strict.release(plenty) catch OutOfReach(refusal) { refused_count = refusal.block_count }
+    _ = release(strict, plenty) catch OutOfReach(refusal) { refused_count = refusal.block_count }
     expect refused_count == busy_count
   }
 }
@@ -221,6 +225,6 @@ test "when no block is busy, allowing busy blocks changes nothing" (
   needed = smallest_budget(strict)
   expect smallest_budget(lenient) == needed
   for max_bytes in [needed, needed + spare, plenty] {
-    expect lenient.release(max_bytes) == strict.release(max_bytes)
+    expect release(lenient, max_bytes) == release(strict, max_bytes)
   }
 }

@@ -1,7 +1,7 @@
 // Carries what's known of each offer over to the pixels that it was measured on.
-part of update
+part of survey
 
-proof fn only_busy_blocks_are_out_of_reach(survey: Survey) {
+pub proof fn only_busy_blocks_are_out_of_reach(survey: Survey) {
   claim survey.offers.all(offer => offer.is_reachable())
     == (survey.standard.allows_busy or not survey.has_busy_block())
 
