@@ -1,9 +1,12 @@
 // What's shipped for one texture, once the budget has been shared out.
+part proofs/shipment
+
 import ./block { Block }
 import ./budget { Choice }
 import ./build { Build }
 import ./candidates { Standard }
 import ./draft { Subject }
+import ./outcome
 import ./tile { SquaredError }
 import ./survey { Survey }
 
@@ -42,11 +45,10 @@ pub fn Shipment.new(survey: Survey, i: Size, all_choices: [Choice]) -> Shipment 
     }
   }
 
-  Shipment {
-    fate,
-    blocks: List.filled_by(choices.size, at => survey.block_for(start + at, choices[at])),
-    errors: List.filled_by(choices.size, at => survey.offers[start + at].error(choices[at])),
-  }
+  blocks = List.filled_by(choices.size, at => survey.block_for(start + at, choices[at]))
+  errors = List.filled_by(choices.size, at => survey.offers[start + at].error(choices[at]))
+  proof good_choices_give_good_blocks(survey, i, choices, blocks)
+  Shipment { fate, blocks, errors }
 }
 
 // Where players have no block, the patch's layout carries a fresh one, whatever the budget chose.

@@ -124,6 +124,12 @@ pub spec fn Survey.has_busy_block(self) -> Bool {
   }
 }
 
+pub spec fn Survey.candidates_at(self, position: Int) -> Candidates {
+  require 0 <= position < @offers.size
+
+  @replacements[position].with_offer(@offers[position])
+}
+
 spec fn Replacements.with_offer(self, offer: Offer) -> Candidates {
   Candidates { offer, half: @half, fresh: @fresh }
 }

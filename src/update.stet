@@ -4,29 +4,28 @@ import ./build { Build }
 import ./outcome { OutOfReach, Outcome }
 import ./patch { Lenders }
 import ./shipment { Shipment }
-import ./survey { Survey }
+import ./survey { Survey, has_textures_for, only_busy_blocks_are_out_of_reach }
 
 pub data Release { build: Build, patch: List<u8>, outcomes: List<Outcome> }
 
 // The patch is padded to a multiple of the sector size, and its padding counts against `max_bytes`.
-pub fn release(surveyed: Survey, max_bytes: Int, sector_size: Size = 1) -> Release
+pub fn release(survey: Survey, max_bytes: Int, sector_size: Size = 1) -> Release
     fails OutOfReach | OverBudget {
   require max_bytes >= 0, sector_size > 0
 
   // These two are checked on every call. `patch.only_zeros_may_follow` proves that the second
   // check passes.
   claim if succeeds { result.patch.size <= max_bytes }
-  claim if succeeds { patch.apply(surveyed.previous, result.patch) == result.build }
+  claim if succeeds { patch.apply(survey.previous, result.patch) == result.build }
 
-  // The file is a multiple of the sector size, and holds just the patch and the fewest zeros for
-  // that.
+  // The file holds just the patch, and the fewest zeros that fill its last sector.
   claim if succeeds { result.patch.size % sector_size == 0 }
   claim if succeeds {
     any lenders: Lenders {
-      (every _, lender in lenders { lender < surveyed.previous.textures.size })
+      (every _, lender in lenders { lender < survey.previous.textures.size })
         and patch.pads(
           result.patch,
-          patch.between(surveyed.previous, result.build, lenders),
+          patch.between(survey.previous, result.build, lenders),
           sector_size,
         )
     }
@@ -35,46 +34,46 @@ pub fn release(surveyed: Survey, max_bytes: Int, sector_size: Size = 1) -> Relea
   // The build has just the textures that were added. Each meets the standard, borrows only if
   // that's cheaper, and has its busy blocks counted in the report.
   claim if succeeds {
-    is_right_for(surveyed, result.build, result.outcomes, surveyed.subjects.size)
+    is_right_for(survey, result.build, result.outcomes, survey.subjects.size)
   }
 
   // A release is refused for just two reasons.
-  claim (fails OutOfReach { .. })
-    == (not surveyed.standard.allows_busy and surveyed.has_busy_block())
+  claim (fails OutOfReach { .. }) == (not survey.standard.allows_busy and survey.has_busy_block())
   claim if not fails OutOfReach { .. } {
-    price = patch.overhead(surveyed.previous, surveyed.unedited, surveyed.planned_lenders())
-      + budget.least_price(surveyed.offers)
+    price = patch.overhead(survey.previous, survey.unedited, survey.planned_lenders())
+      + budget.least_price(survey.offers)
     least = (price + sector_size - 1) / sector_size * sector_size
     if least <= max_bytes { succeeds } else { fails OverBudget { needed } and needed == least }
   }
 
-  proof survey.only_busy_blocks_are_out_of_reach(surveyed)
-  if outcome.out_of_reach(surveyed) is some(refusal) { fail refusal }
+  proof only_busy_blocks_are_out_of_reach(survey)
+  if outcome.out_of_reach(survey) is some(refusal) { fail refusal }
 
-  overhead = patch.overhead(surveyed.previous, surveyed.unedited, surveyed.planned_lenders())
+  overhead = patch.overhead(survey.previous, survey.unedited, survey.planned_lenders())
   usable = max_bytes - max_bytes % sector_size
-  choices = budget.choose(surveyed.offers, usable - overhead) catch refusal {
+  choices = budget.choose(survey.offers, usable - overhead) catch refusal {
     fail OverBudget { needed: (overhead + refusal.needed).round_up(sector_size) }
   }
 
-  (next, outcomes) = ship(surveyed, choices)
-  file = checked_patch(surveyed.previous, next, lenders_in(outcomes), max_bytes, sector_size)
+  (next, outcomes) = ship(survey, choices)
+  file = checked_patch(survey.previous, next, lenders_in(outcomes), max_bytes, sector_size)
   Release { build: next, patch: file, outcomes }
 }
 
 // Returns the build that these choices give, and what became of each of its textures.
-fn ship(surveyed: Survey, choices: [Choice]) -> (Build, List<Outcome>) {
-  proved require budget.are_good(surveyed.offers, choices)
+fn ship(survey: Survey, choices: [Choice]) -> (Build, List<Outcome>) {
+  proved require budget.are_good(survey.offers, choices)
 
-  claim is_right_for(surveyed, result.0, result.1, surveyed.subjects.size)
+  claim is_right_for(survey, result.0, result.1, survey.subjects.size)
 
   var next = Build.new(), outcomes = List<Outcome>()
-  for i, texture in surveyed.unedited.textures {
-    invariant is_right_for(surveyed, next, outcomes, i)
+  for i, texture in survey.unedited.textures {
+    invariant is_right_for(survey, next, outcomes, i)
 
-    shipped = Shipment(surveyed, i, choices)
+    shipped = Shipment(survey, i, choices)
+    proof shipment.only_busy_blocks_are_below(survey, i, shipped)
     next.add(texture.name, texture.dimensions, shipped.blocks)
-    outcomes.push(Outcome(texture, shipped, surveyed.standard.floor))
+    outcomes.push(Outcome(texture, shipped, survey.standard.floor))
   }
 
   (next, outcomes)
@@ -111,16 +110,16 @@ fn checked_patch(
 // ## A release, as the claims describe it
 
 // Whether the build and the report are right for the first `count` textures, and have no others.
-spec fn is_right_for(surveyed: Survey, next: Build, outcomes: [Outcome], count: Int) -> Bool {
-  require 0 <= count <= surveyed.subjects.size
+spec fn is_right_for(survey: Survey, next: Build, outcomes: [Outcome], count: Int) -> Bool {
+  require 0 <= count <= survey.subjects.size
 
-  survey.has_textures_for(next, surveyed.subjects[..count])
+  has_textures_for(next, survey.subjects[..count])
     and outcomes.size == count
     and every i, made in outcomes {
-      (subject, blocks) = (surveyed.subjects[i], next.blocks_of(next.textures[i]))
-      shipment.meets_standard(subject, surveyed.previous, surveyed.standard, made.fate, blocks)
-        and shipment.is_cheaper_if_borrowed(subject, surveyed.previous, made.fate, blocks)
+      (subject, blocks) = (survey.subjects[i], next.blocks_of(next.textures[i]))
+      shipment.meets_standard(subject, survey.previous, survey.standard, made.fate, blocks)
+        and shipment.is_cheaper_if_borrowed(subject, survey.previous, made.fate, blocks)
         and made.name == subject.name
-        and made.below_floor == subject.busy_count(surveyed.previous, surveyed.standard)
+        and made.below_floor == subject.busy_count(survey.previous, survey.standard)
     }
 }
