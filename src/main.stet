@@ -10,6 +10,7 @@ import ./artwork
 import ./budget { OverBudget }
 import ./build { Build }
 import ./candidates { Standard }
+import ./decoded
 import ./outcome { OutOfReach }
 import ./patch
 import ./quality { Decibels, Level }
@@ -277,16 +278,16 @@ fn decode(file: cli.File, options: DecodeOptions) {
   ]
 
   release = load_build(file)
-  artwork.check_names(release)
+  decoded.check_names(release)
   folder = io.Folder.open_or_create(options.out.path())
-  if io.stat(file.path()) is some(input) and artwork.would_replace(release, folder, input) {
+  if io.stat(file.path()) is some(input) and decoded.would_replace(release, folder, input) {
     fail clash(options.out, file)
   }
 
   if options.replace {
-    artwork.replace_decoded(release, folder)
+    decoded.replace_all(release, folder)
   } else {
-    artwork.add_decoded(release, folder)
+    decoded.add_missing(release, folder)
   }
 }
 
