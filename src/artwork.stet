@@ -1,4 +1,4 @@
-// A folder of pictures. A texture's name is its picture's path in the folder, less the extension.
+// Reads a folder of pictures. A texture's name is its picture's path there, less the extension.
 import error
 import io
 import system
@@ -6,53 +6,24 @@ import ./build { Build }
 import ./netpbm
 import ./picture { Picture }
 
+// The files that aren't hidden. `pictures` is in the order of the textures' names, and `skipped`
+// has the paths of the others.
+pub type Listing { folder: io.Folder, pictures: List<PictureFile>, skipped: List<Text> }
+
 data PictureFile { name: Text, path: Text }
 
-// Calls `visit` with each texture's name and picture, in the order of their names. Only one picture
-// is in memory at a time. It first refuses artwork in which one of `previous`'s textures has only a
-// file in another format.
-pub fn each_picture(path: Path, previous: Build, visit: fn(Str, Picture)) {
-  folder = io.Folder.open_to_read(path)
-  for file in list_pictures(folder, previous) {
-    contents = folder.read(file.path)
-    found = netpbm.read(contents) catch e {
-      fail error.other("{folder.name_of(file.path)}: {system.unquoted_line(e.message)}")
-    }
-
-    visit(file.name, found)
-  }
-}
-
-// Whether a folder has been listed, and any link in the listing is hidden.
-pub spec fn found_no_link() -> Bool {
-  any io.Folder.walk returned entries {
-    every entry in entries { entry.stat.kind is not :link or is_hidden(entry.name) }
-  }
-}
-
-fn list_pictures(folder: io.Folder, previous: Build) -> List<PictureFile> {
+// Sorts out the folder's files, with a warning for each that's skipped.
+pub fn list(path: Path) -> Listing {
   claim if succeeds { found_no_link() }
-
-  // Any file with an old texture's name, whatever its format, keeps that texture in the release.
   claim if succeeds {
-    any io.Folder.walk returned entries {
-      every entry in entries {
-        name = cut_extension(entry.name).0
-        if is_visible_file(entry) and previous.find_name(name) is not none {
-          has_name(result, name)
-        }
-      }
-    }
+    any io.Folder.walk returned entries { are_listed(entries, result.pictures, result.skipped) }
   }
 
+  folder = io.Folder.open_to_read(path)
   var pictures = List<PictureFile>(), skipped = List<Text>()
   entries = folder.walk(enter: below => not is_hidden(below))
   for i, entry in entries {
-    invariant every done in entries[..i] {
-      if is_visible_file(done) {
-        has_name(pictures, cut_extension(done.name).0) or skipped.has(done.name)
-      }
-    }
+    invariant are_listed(entries[..i], pictures, skipped)
 
     if entry.stat.kind is :folder or is_hidden(entry.name) { continue }
 
@@ -70,41 +41,58 @@ fn list_pictures(folder: io.Folder, previous: Build) -> List<PictureFile> {
     }
   }
 
-  names = Set.of(pictures.map(file => file.name))
-  stranded = skipped.filter(file => {
-    (name, _) = cut_extension(file)
-    previous.find_name(name) is not none and not names.has(name)
-  })
-
-  if stranded.min() is some(file) {
-    advice: LogLine = "Convert the file, or take it out if the removal is meant"
-    fail error.other("skipping {folder.name_of(file)} would remove its texture. {advice}")
-  }
-
-  prove every entry in entries {
-    name = cut_extension(entry.name).0
-    if is_visible_file(entry) and previous.find_name(name) is not none { has_name(pictures, name) }
-  }
-
-  // A mistyped folder would otherwise make a patch that removes every texture.
-  if pictures.is_empty() { fail error.other("{folder.name} has no .ppm or .pam files") }
-
   pictures.sort_by(file => file.name[..])
-  for i in 1..pictures.size {
-    if pictures[i - 1].name == pictures[i].name {
-      fail error.other("{pictures[i - 1].path} and {pictures[i].path} would be the same texture")
+  Listing { folder, pictures, skipped }
+}
+
+// Refuses artwork in which an old texture has only a file in another format.
+pub fn Listing.check_old_textures(self, previous: Build) {
+  claim if succeeds {
+    every path in @skipped {
+      name = cut_extension(path).0
+      if previous.find_name(name) is not none { has_name(@pictures, name) }
     }
   }
 
-  pictures
+  names = Set.of(@pictures.map(file => file.name))
+  stranded = @skipped.filter(path => {
+    (name, _) = cut_extension(path)
+    previous.find_name(name) is not none and not names.has(name)
+  })
+
+  if stranded.min() is some(path) {
+    advice: LogLine = "Convert the file, or take it out if the removal is meant"
+    fail error.other("skipping {@folder.name_of(path)} would remove its texture. {advice}")
+  }
 }
 
-spec fn is_visible_file(entry: io.Entry) -> Bool {
-  entry.stat.kind is not :folder and not is_hidden(entry.name)
+// Calls `visit` with each texture's name and picture, in the order of their names. Only one picture
+// is in memory at a time.
+pub fn Listing.each_picture(self, visit: fn(Str, Picture)) {
+  @check_has_pictures()
+  @check_names_differ()
+  for file in @pictures {
+    contents = @folder.read(file.path)
+    found = netpbm.read(contents) catch e {
+      fail error.other("{@folder.name_of(file.path)}: {system.unquoted_line(e.message)}")
+    }
+
+    visit(file.name, found)
+  }
 }
 
-spec fn has_name(pictures: [PictureFile], name: Str) -> Bool {
-  any file in pictures { file.name == name }
+// A mistyped folder would otherwise make a patch that removes every texture.
+fn Listing.check_has_pictures(self) {
+  if @pictures.is_empty() { fail error.other("{@folder.name} has no .ppm or .pam files") }
+}
+
+fn Listing.check_names_differ(self) {
+  for i in 1..@pictures.size {
+    (first, second) = (@pictures[i - 1], @pictures[i])
+    if first.name == second.name {
+      fail error.other("{first.path} and {second.path} would be the same texture")
+    }
+  }
 }
 
 // A dot in a folder's name doesn't begin an extension.
@@ -114,3 +102,41 @@ fn cut_extension(path: Str) -> (Str, Str?) {
 }
 
 fn is_hidden(path: Str) -> Bool { path.starts_with(".") or path.contains("/.") }
+
+// ## The artwork, as the claims describe it
+
+// Whether a folder has been listed, and any link in the listing is hidden.
+pub spec fn found_no_link() -> Bool {
+  any io.Folder.walk returned entries {
+    every entry in entries { entry.stat.kind is not :link or is_hidden(entry.name) }
+  }
+}
+
+// Whether any file with an old texture's name, whatever its format, keeps that texture in the
+// release.
+pub spec fn Listing.keeps_old_textures(self, previous: Build) -> Bool {
+  any io.Folder.walk returned entries {
+    every entry in entries {
+      name = cut_extension(entry.name).0
+      if is_visible_file(entry) and previous.find_name(name) is not none {
+        has_name(@pictures, name)
+      }
+    }
+  }
+}
+
+spec fn are_listed(entries: [io.Entry], pictures: [PictureFile], skipped: [Text]) -> Bool {
+  every entry in entries {
+    if is_visible_file(entry) {
+      has_name(pictures, cut_extension(entry.name).0) or skipped.has(entry.name)
+    }
+  }
+}
+
+spec fn is_visible_file(entry: io.Entry) -> Bool {
+  entry.stat.kind is not :folder and not is_hidden(entry.name)
+}
+
+spec fn has_name(pictures: [PictureFile], name: Str) -> Bool {
+  any file in pictures { file.name == name }
+}

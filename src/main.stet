@@ -134,7 +134,7 @@ fn encode(art: cli.File, out: cli.File) {
 
   check_apart(out, art)
   var release = Build.new(), lines = List<Text>()
-  artwork.each_picture(art.path(), previous: Build.new(), (name, picture) => {
+  artwork.list(art.path()).each_picture((name, picture) => {
     fits = picture.encode()
     release.add(name, picture.dimensions, fits.map(fresh => fresh.block))
     summary = quality.summarize(picture.dimensions, position => fits[position].error)
@@ -174,6 +174,13 @@ fn make_update(art: cli.File, options: UpdateOptions) {
   // No release is made from artwork that has a link in it.
   claim before update.release(_, _, _) { artwork.found_no_link() }
 
+  // Any file with an old texture's name, whatever its format, keeps that texture in the release.
+  claim before artwork.Listing.each_picture(listing, _) {
+    last load_build(file) returned previous
+      and file.path() == options.previous.path()
+      and listing.keeps_old_textures(previous)
+  }
+
   // The release is made on the terms that were asked for.
   claim before update.release(asked, limit, sector_size) {
     limit == options.budget.bytes
@@ -189,7 +196,9 @@ fn make_update(art: cli.File, options: UpdateOptions) {
   (previous, max_bytes) = (load_build(options.previous), options.budget.bytes)
   standard = Standard(options.floor, options.good_enough, options.allow_busy)
   var survey = Survey(previous, standard, options.borrow)
-  artwork.each_picture(art.path(), previous, (name, picture) => survey.add(name, picture))
+  listing = artwork.list(art.path())
+  listing.check_old_textures(previous)
+  listing.each_picture((name, picture) => survey.add(name, picture))
   release = update.release(survey, max_bytes, options.pad.bytes) catch e {
     fail match e {
       OverBudget(over) => NoRelease {
