@@ -1,108 +1,25 @@
-// The command line. README.md describes each command, and the exit codes.
+// Runs the four commands. README.md describes each command, and the exit codes.
 import cli
 import error
 import file_details
 import io
 import printf
-import settings
 import system
 import ./artwork
 import ./budget { OverBudget }
 import ./build { Build }
 import ./candidates { Standard }
+import ./command_line { Command, DecodeOptions, UpdateOptions }
 import ./decoded
 import ./outcome { OutOfReach }
 import ./patch
-import ./quality { Decibels, Level }
+import ./quality { Level }
 import ./report
 import ./survey { Survey }
 import ./update { Release }
 
-// Encodes game textures so that updates are small.
-type Command =
-  | encode(art: cli.File, Output)  // encode a folder of pictures as a first build
-  | update(art: cli.File, UpdateOptions)  // make the next build, and a patch that fits a budget
-  | apply(build: cli.File, patch: cli.File, Output)  // apply a patch to the old build
-  | decode(build: cli.File, DecodeOptions)  // write a build's textures to a folder, as pictures
-
-data Output {
-  out: cli.File,  // where to write the result
-}
-
-data UpdateOptions {
-  previous: cli.File,            // the build that players have
-  out: cli.File,                 // where to write the new build
-  patch: cli.File,               // where to write the patch
-  budget: ByteCount,             // the largest patch, such as 5000, 64KiB or 2MB
-  floor: Decibels,               // the PSNR that every block has to reach
-  good_enough: Decibels = 45.0,  // always keep an old block that reaches this and the floor
-
-  // ship blocks that miss the floor whether kept, half replaced or encoded afresh,
-  // with at most a quarter more squared error than their fresh encoding;
-  // every other block still has to reach the floor
-  allow_busy: Bool,
-
-  // reuse the old build's blocks for textures that were moved, copied or resized;
-  // players need this version of apply, or a later one
-  borrow: Bool,
-
-  // add zeros to bring the patch to a multiple of a size such as 4KiB, within the budget;
-  // players need this version of apply, or a later one
-  pad: SectorSize = BinarySize { bytes: 1 },
-}
-
-data DecodeOptions {
-  out: cli.File,  // where to write the result
-  replace: Bool,  // replace files that hold something else, even original artwork
-}
-
-data ByteCount { bytes: Int }
-
-ByteCount is Shown {
-  fn text(self) -> Text { "{@bytes}" }
-}
-
-ByteCount is FromText {
-  misfit = "must be a size, such as 5000, 64KiB or 2MB"
-
-  fn read(text: Str) -> ByteCount? {
-    ByteCount { bytes: try settings.SizeBase.decimal.parse_size(text) }
-  }
-}
-
-data BinarySize { bytes: Int }
-type SectorSize = BinarySize where 1 <= it.bytes <= 16 << 20, "must be from 1 byte to 16MiB"
-
-BinarySize is Shown {
-  fn text(self) -> Text { "{@bytes}" }
-}
-
-BinarySize is FromText {
-  misfit = "must be a size in bytes, KiB or MiB, such as 512 or 4KiB"
-
-  // Whoever writes 4K may mean 4,000 or 4,096, so a unit that counts in thousands is refused.
-  fn read(text: Str) -> BinarySize? {
-    last = try text.lower_ascii().trim_suffix("b").bytes.last()
-    if last.is_letter() and last != 'i' { return none }
-    BinarySize { bytes: try settings.SizeBase.binary.parse_size(text) }
-  }
-}
-
 // The inputs are sound, but no release meets the floor.
 data NoRelease { exit_code: u8, message: Text }
-
-Command is cli.Cli
-Output is cli.Cli { out as "-o --out" }
-DecodeOptions is cli.Cli { out as "-o --out" }
-
-UpdateOptions is cli.Cli {
-  previous as "--old",
-  out as "-o --out",
-  budget as "--budget SIZE",
-  floor as "--floor DB",
-  good_enough as "--good-enough DB",
-  pad as "--pad SIZE"
-}
 
 fn main() -> u8 {
   command = cli.read<Command>("texpatch", reject_repeats: true) catch e { return cli.report(e) }
@@ -168,8 +85,8 @@ fn make_update(art: cli.File, options: UpdateOptions) {
   claim never uses files except [files.read, save_build, io.save, check_replaceable, lock_folder_of]
 
   // Neither output is touched until a trial save of each has passed, and it's this update's turn.
-  claim before save_build(_, _) { options.is_ready_to_save() }
-  claim before io.save(_, _, _) { options.is_ready_to_save() }
+  claim before save_build(_, _) { is_ready_to_save(options) }
+  claim before io.save(_, _, _) { is_ready_to_save(options) }
 
   // No release is made from artwork that has a link in it.
   claim before update.release(_, _, _) { artwork.found_no_link() }
@@ -216,10 +133,10 @@ fn make_update(art: cli.File, options: UpdateOptions) {
   print_lines(report.of_release(release, previous, max_bytes))
 }
 
-spec fn UpdateOptions.is_ready_to_save(self) -> Bool {
-  check_replaceable(@out) returned _
-    and check_replaceable(@patch) returned _
-    and lock_folder_of(@patch.path()) returned _
+spec fn is_ready_to_save(options: UpdateOptions) -> Bool {
+  check_replaceable(options.out) returned _
+    and check_replaceable(options.patch) returned _
+    and lock_folder_of(options.patch.path()) returned _
 }
 
 fn save_release(release: Release, options: UpdateOptions) {
