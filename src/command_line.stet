@@ -53,3 +53,21 @@ pub UpdateOptions is cli.Cli {
   good_enough as "--good-enough DB",
   pad as "--pad SIZE"
 }
+
+// ## The files that a command names, as the claims describe them
+
+pub type Role = artwork | input_file | build_output | patch_output | picture_folder
+
+pub spec fn Command.names(self, role: Role, path: Path) -> Bool {
+  match (role, self) {
+    (:artwork, :encode(art, _) | :update(art, _)) => path == art.path()
+    (:input_file, :update(_, options)) => path == options.previous.path()
+    (:input_file, :apply(build, patch, _)) => path == build.path() or path == patch.path()
+    (:input_file, :decode(build, _)) => path == build.path()
+    (:build_output, :encode(_, options) | :apply(_, _, options)) => path == options.out.path()
+    (:build_output, :update(_, options)) => path == options.out.path()
+    (:patch_output, :update(_, options)) => path == options.patch.path()
+    (:picture_folder, :decode(_, options)) => path == options.out.path()
+    else => false
+  }
+}

@@ -1,6 +1,7 @@
 // Runs the four commands. README.md describes each command, and the exit codes.
 import cli
 import error
+import file_details
 import io
 import printf
 import system
@@ -8,7 +9,7 @@ import ./artwork
 import ./budget { OverBudget }
 import ./build { Build }
 import ./candidates { Standard }
-import ./command_line { Command, DecodeOptions, UpdateOptions }
+import ./command_line { Command, DecodeOptions, Role, UpdateOptions }
 import ./decoded
 import ./outcome { OutOfReach }
 import ./patch
@@ -17,6 +18,55 @@ import ./report
 import ./saving { UpdateFiles, check_apart, save_build }
 import ./survey { Survey }
 import ./update { Release }
+
+// The limits in package.stet can't say which files are used, so these rules for the program do.
+// It has no way to reach a file but these, of which the last two have lists of their own.
+claim never uses files except [
+  io.save,
+  io.save_with,
+  io.read,
+  io.Folder.open_to_read,
+  io.Folder.walk,
+  io.Folder.read,
+  io.stat,
+  io.is_within,
+  file_details.resolve_link,
+  saving.lock_folder_of,
+  decode,
+]
+
+// It writes only at the outputs on its command line.
+claim before io.save(path, _, _) { was_given(:patch_output, path) }
+
+claim before io.save_with(path, _, _) {
+  was_given(:build_output, path) or was_given(:patch_output, path)
+}
+
+claim before io.Folder.open_or_create(path) { was_given(:picture_folder, path) }
+claim before saving.lock_folder_of(path) { was_given(:patch_output, path) }
+
+// It reads only its inputs, and what's at an output already.
+claim before io.read(path, _) {
+  was_given(:input_file, path) or was_given(:patch_output, path)
+}
+
+claim before io.Folder.open_to_read(path) { was_given(:artwork, path) }
+
+// It looks up no other place, unless a link at one of those leads there.
+claim before io.stat(path) { was_named(path) }
+claim before file_details.resolve_link(path) { was_named(path) }
+
+claim before io.is_within(path, folder) {
+  was_named(folder) and last file_details.resolve_link returned resolved and path == resolved
+}
+
+spec fn was_named(path: Path) -> Bool {
+  any role in Role.all { was_given(role, path) }
+}
+
+spec fn was_given(role: Role, path: Path) -> Bool {
+  any cli.read<Command>(_, _, _, _, _) returned command { command.names(role, path) }
+}
 
 // The inputs are sound, but no release meets the floor.
 data NoRelease { exit_code: u8, message: Text }
@@ -157,8 +207,13 @@ fn decode(file: cli.File, options: DecodeOptions) {
   claim if not options.replace { io.Folder.save_with never called }
   claim before io.Folder.open_or_create(path) { path == options.out.path() }
   claim never uses files except [
-    files.read,
+    io.read,
+    io.stat,
     io.Folder.open_or_create,
+    io.Folder.stat,
+    io.Folder.open,
+    io.File.size,
+    io.File.read_all,
     io.Folder.make_folders,
     io.Folder.save_new,
     io.Folder.save_with,

@@ -108,7 +108,14 @@ fn check_replaceable(out: cli.File) {
 // Waits for any other update that's saving a patch there. The lock can't be on the file, which may
 // be missing, and which each save replaces.
 fn lock_folder_of(path: Path) -> io.Lock {
-  claim never uses files except [files.read, file_details.with_parent, io.Folder.lock]
+  claim never uses files except [
+    file_details.resolve_link,
+    file_details.with_parent,
+    io.Folder.lock,
+  ]
+  claim before file_details.with_parent(place, _) {
+    last file_details.resolve_link(link) returned resolved and link == path and place == resolved
+  }
 
   file_details.with_parent(file_details.resolve_link(path), (folder, _) => folder.lock())
 }
