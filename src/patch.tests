@@ -1,3 +1,4 @@
+import ./model
 import ./samples { Few, Sketch, build_of }
 
 const plain = Sketch { is_wide: false, halves: [(0, 0); 4] }
@@ -21,12 +22,7 @@ test "a patch is its overhead and the price of its edits" {
 }
 
 fn edits_price(base: Build, next: Build) -> Int {
-  prices = List.filled_by(next.blocks.size, i => {
-    (was, now) = (base.blocks[i], next.blocks[i])
-    [0, 10, 18][Int(was.colors != now.colors) + Int(was.indexes != now.indexes)]
-  })
-
-  prices.sum()
+  List.filled_by(next.blocks.size, i => model.price_of_edit(base.blocks[i], next.blocks[i])).sum()
 }
 
 // From 128 up, a count or a position in the layout takes a second byte.

@@ -1,7 +1,12 @@
-// Builds for the tests of several modules.
+// Builds and surveys for the tests of several modules.
 import ./block { Block }
+import ./budget { OverBudget }
 import ./build { Build }
-import ./picture { Dimensions }
+import ./candidates { Standard }
+import ./model { Art }
+import ./picture { Dimensions, Picture }
+import ./survey { Survey }
+import ./update
 
 // With so few values, two generated builds often share names, sizes and halves of blocks.
 pub type Few = Int where 0 <= it <= 2
@@ -22,4 +27,30 @@ pub fn build_of(sketches: [Sketch?]) -> Build {
   }
 
   made
+}
+
+// A budget that's no object.
+pub const plenty = 1_000_000
+
+pub fn survey_of(
+  installed: Build,
+  folder: [Art],
+  standard: Standard,
+  borrows: Bool = false,
+) -> Survey {
+  from installed
+
+  var survey = Survey(installed, standard, borrows)
+  for art in folder {
+    artwork = Picture { dimensions: art.dimensions(), depth: art.depth, samples: art.samples }
+    survey.add(art.name, artwork)
+  }
+
+  survey
+}
+
+// The least budget that will do, by the update's own account.
+pub fn smallest_budget(survey: Survey) -> Int {
+  _ = update.release(survey, 0) catch OverBudget(refusal) { return refusal.needed }
+  panic("no patch is empty")
 }

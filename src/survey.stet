@@ -44,6 +44,8 @@ pub type Survey {
 data Replacements { half: Block, fresh: Block }
 
 pub fn Survey.new(previous: Build, standard: Standard, borrows: Bool = false) -> Survey {
+  from previous
+
   claim result.previous == previous and result.standard == standard and result.subjects.is_empty()
   claim (result.finder is not none) == borrows
 

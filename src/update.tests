@@ -1,14 +1,12 @@
 import random
-import ./block { Block }
 import ./candidates { Standard }
-import ./fit
-import ./picture { Dimensions, Picture }
+import ./model { Art, Place }
+import ./picture { Dimensions }
+import ./samples { plenty, smallest_budget }
 import ./shipment { Tally }
-import ./tile { Tile }
 
 // Three blocks by two, of which four hang over an edge.
 const dimensions = Dimensions { width: 10, height: 6 }
-const plenty = 1_000_000
 
 type Slight = Int where 0 <= it <= 3
 type Shade = Int where 0 <= it <= 100
@@ -34,15 +32,20 @@ fn paint(painting: Painting, noise_scale: Int = 1) -> List<u8> {
 
 fn gradient(shade: Shade) -> List<u8> { paint(Painting { shade, slope: 3, noise: 0 }) }
 
-fn survey_of(previous: Build, pictures: [List<u8>?], standard: Standard) -> Survey {
-  var survey = Survey(previous, standard)
-  for position, slot in pictures {
-    if slot is some(pixels) {
-      survey.add("{position}", Picture { dimensions, depth: 4, samples: pixels })
-    }
+fn art_of(position: Size, pixels: [u8]) -> Art {
+  Art {
+    name: "{position}",
+    width: dimensions.width,
+    height: dimensions.height,
+    depth: 4,
+    samples: pixels,
   }
+}
 
-  survey
+// Each picture that's present is named by its position.
+fn survey_of(previous: Build, pictures: [List<u8>?], standard: Standard) -> Survey {
+  folder = List.filled_by(pictures.size, i => pictures[i].map(pixels => art_of(i, pixels)))
+  samples.survey_of(previous, folder.filter_map(slot => slot), standard)
 }
 
 fn first_build(pictures: [List<u8>?]) -> Build {
@@ -72,8 +75,7 @@ test "every rule holds over a series of releases" (history: [([Painting?; 3], u8
   for (paintings, spare) in history {
     pictures = paintings.map(slot => slot.map(painting => paint(painting)))
     survey = survey_of(installed, pictures, Standard(36.0, 45.0))
-    var needed = 0
-    _ = release(survey, 0) catch OverBudget(refusal) { needed = refusal.needed }
+    needed = smallest_budget(survey)
     expect release(survey, needed - 1) fails OverBudget { .. }
     expect release(survey, needed).patch.size == needed
 
@@ -134,24 +136,6 @@ test "a floor that the format can't reach is refused, unless busy blocks are all
   expect made.outcomes.map(outcome => outcome.below_floor) == [0, 6]
 }
 
-// One way to ship a block: the bytes of patch that it takes, and the error that it leaves.
-data Way { price: Int, error: Int }
-
-// Keeping the block, replacing either half, and encoding afresh, which comes last.
-fn ways_to_ship(artwork: Tile, previous: Block) -> List<Way> {
-  recolored = fit.new_colors(artwork, previous.indexes).block
-  reindexed = fit.new_indexes(artwork, previous.colors).block
-  [previous, recolored, reindexed, fit.afresh(artwork).block].map(next => {
-    halves = Int(next.colors != previous.colors) + Int(next.indexes != previous.indexes)
-    Way { price: [0, 10, 18][halves], error: artwork.error_of(next) }
-  })
-}
-
-// The most error that a block may ship with, when busy blocks are allowed.
-fn allowed_error(ways: [Way], floor: Int) -> Int {
-  if ways.any(way => way.error <= floor) { floor } else { ways[3].error * 5 / 4 }
-}
-
 // Grainy artwork that has been brightened. Half of an old block is then often a little better than
 // a fresh encoding, so the tests put the floor just where each block can reach it.
 data Relighting { before: Painting, levels: Slight, good_enough: Shade }
@@ -163,47 +147,42 @@ fn Relighting.artwork(self) -> List<u8> {
   paint(@before, noise_scale: 15).map(sample => u8(min(255, sample + rng.below(2 * @levels + 1))))
 }
 
-fn Relighting.tiles(self) -> List<Tile> {
-  pixels = @artwork()
-  relit = Picture { dimensions, depth: 4, samples: pixels }
-  List.filled_by(dimensions.block_count(), at => relit.tile(at))
+fn Relighting.places(self) -> List<Place> {
+  model.places_of(@installed(), art_of(0, @artwork()), floor: 0.0)
+}
+
+// A floor that the block reaches with this much error, and misses with any more.
+fn floor_for(place: Place, error: Int) -> F64 {
+  10.0 * (255.0 * 255.0 * 4.0 * F64(place.wanted.pixel_count()) / (F64(error) + 0.5)).log10()
 }
 
 // The highest floor that each block can reach.
 fn Relighting.best_floors(self) -> List<F64> {
-  (tiles, installed) = (@tiles(), @installed())
-  List.filled_by(tiles.size, at => {
-    least = ways_to_ship(tiles[at], installed.blocks[at]).map(way => way.error).sorted()[0]
-    10.0 * (255.0 * 255.0 * 4.0 * F64(tiles[at].pixel_count()) / (F64(least) + 0.5)).log10()
-  })
-}
-
-fn smallest_budget(survey: Survey) -> Int {
-  _ = release(survey, 0) catch OverBudget(refusal) { return refusal.needed }
-  panic("no patch is empty")
+  @places().map(place => floor_for(place, place.ways.map(way => way.error).sorted()[0]))
 }
 
 test "every block that can reach the floor is paid for, and ships at it" (
   change: Relighting,
   spare: Shade,
 ) {
-  (installed, tiles) = (change.installed(), change.tiles())
+  installed = change.installed()
   for floor in change.best_floors() {
     lenient = Standard(floor, F64(change.good_enough), allows_busy: true)
     survey = survey_of(installed, [change.artwork()], lenient)
     made = release(survey, smallest_budget(survey) + spare)
 
-    var needed = 73, busy_count = 0
-    for at, artwork in tiles {
-      ways = ways_to_ship(artwork, installed.blocks[at])
-      at_floor = lenient.floor.limit(artwork.pixel_count())
-      allowed = allowed_error(ways, at_floor)
-      expect artwork.error_of(made.build.blocks[at]) <= allowed
-      needed += ways.filter(way => way.error <= allowed).map(way => way.price).sorted()[0]
-      if allowed > at_floor { busy_count += 1 }
+    // One block's floor can fall exactly on another's error, where a float's rounding decides. So
+    // the model is given the floor as the standard rounded it.
+    places = change.places().map(place => {
+      Place { ..place, floor: floor_for(place, lenient.floor.limit(place.wanted.pixel_count())) }
+    })
+
+    for at, place in places {
+      expect place.allows(model.way_of(place.wanted, place.previous, made.build.blocks[at]))
     }
 
-    expect smallest_budget(survey) == needed
+    busy_count = places.count(place => place.is_busy())
+    expect smallest_budget(survey) == 73 + places.sum(place => place.least_price())
     expect made.outcomes[0].below_floor == busy_count
 
     var refused_count = 0
