@@ -32,7 +32,7 @@ pub fn would_replace(release: Build, folder: io.Folder, file: io.Stat) -> Bool {
 pub fn replace_all(release: Build, folder: io.Folder) {
   for texture in release.textures {
     _ = make_parent(texture, folder)
-    folder.save_with(file_name(texture), fill: add => add(contents_of(release, texture)))
+    folder.save_with(file_name(texture), fill: add => add(picture_file(release, texture)))
   }
 }
 
@@ -46,7 +46,7 @@ pub fn add_missing(release: Build, folder: io.Folder) {
     if was_saved[i] {
       folder.sync(parent)  // The run that saved it may have stopped before its name was durable.
     } else {
-      folder.save_new(file_name(texture), contents_of(release, texture)) catch e {
+      folder.save_new(file_name(texture), picture_file(release, texture)) catch e {
         // Another program may have taken the place since it was checked.
         if e.reason is not :exists or not check_place(release, texture, folder) { fail e }
       }
@@ -57,7 +57,7 @@ pub fn add_missing(release: Build, folder: io.Folder) {
 // Returns whether a texture's picture is already in its place, and fails if something else is.
 fn check_place(release: Build, texture: Texture, folder: io.Folder) -> Bool {
   file = folder.open(file_name(texture)) catch io.Error { reason: :missing, .. } { return false }
-  contents = contents_of(release, texture)
+  contents = picture_file(release, texture)
   if file.size() != contents.size or file.read_all() != contents {
     fail error.other("{file.name} already holds something else. Pass --replace to replace it")
   }
@@ -72,7 +72,7 @@ fn make_parent(texture: Texture, folder: io.Folder) -> Str {
   parent
 }
 
-fn contents_of(release: Build, texture: Texture) -> List<u8> {
+fn picture_file(release: Build, texture: Texture) -> List<u8> {
   header = netpbm.rgba_header(texture.dimensions)
   picture.render(texture.dimensions, release.blocks_of(texture), header)
 }

@@ -7,6 +7,9 @@ import sim
 import ./block { Block }
 import ./picture { Dimensions }
 
+// Only this file can name `main`, so every scene starts here.
+pub fn on_machine(scene: fn()) { scenarios.run(main, autostart: false, scene) }
+
 const stripes = "P6 8 1 255\nAAAzzzAAAzzzabcabcxyzxyz"
 
 fn with_artwork(scene: fn()) {
@@ -149,132 +152,10 @@ fn run_update(options: Str) -> CommandResult {
   run_command("update art --old v1 -o v2 --patch v2.patch {options}")
 }
 
-test "an update reports what it sent, and its patch gives its build" with scenarios {
-  with_repainted_wall(() => {
-    expect run_update("--budget 1KiB --floor 40").stdout.lines() == [
-      "ui/dot: 1 kept, 0 half, 0 fresh; exact",
-      "wall: 0 kept, 2 half, 0 fresh; exact",
-      "patch: 93 of 1024 bytes",
-    ]
-
-    expect contents_of("v2.patch").size == 93
-    expect_success("apply v1 v2.patch -o mine")
-    expect contents_of("mine") == contents_of("v2")
-  })
-}
-
-test "textures can be added, resized and removed" with scenarios {
-  with_repainted_wall(() => {
-    write_file("empty/wall.ppm", "P6 1 1 255\nrgb")
-    write_file("empty/sky.ppm", "P6 1 1 255\nrgb")
-    outcome = run_command("update empty --old v1 -o v2 --patch v2.patch --budget 1kB --floor 40")
-    expect outcome.stdout.lines()
-      == ["sky: new; exact", "wall: new; exact", "ui/dot: removed", "patch: 130 of 1000 bytes"]
-    expect_success("apply v1 v2.patch -o mine")
-    expect contents_of("mine") == contents_of("v2")
-  })
-}
-
-test "a floor that doesn't fit is refused, with the budget that it needs" with scenarios {
-  with_repainted_wall(() => {
-    message = "the quality floor doesn't fit the budget: it needs 83 bytes, and the budget is 82"
-    expect run_update("--budget 82 --floor 30") == refusal(message, exit_code: 3)
-    expect read_file_bytes("v2") is none and read_file_bytes("v2.patch") is none
-    expect run_update("--budget 83 --floor 30").stdout.ends_with("patch: 83 of 83 bytes\n")
-  })
-}
-
-test "a floor that's out of reach is refused, with one that isn't" with scenarios {
-  with_repainted_wall(() => {
-    write_file("art/wall.ppm", "P6 8 1 255\nAAAzzzAAAzzzz000z000zzzz")
-    message = "1 block can't reach the quality floor on any budget. "
-      + "The worst is in wall at 4,0, with 19.7 dB. Lower --floor, or pass --allow-busy"
-    expect run_update("--budget 1MB --floor 40") == refusal(message, exit_code: 4)
-    expect read_file_bytes("v2") is none and read_file_bytes("v2.patch") is none
-    expect run_update("--budget 1MB --floor 19.7").exit_code == 0
-    expect run_update("--budget 1MB --floor 40 --allow-busy").stdout.contains("1 below the floor")
-  })
-}
-
 // Against the second picture, the first one's block has 31.0 dB. Replacing half of it reaches
 // 31.8 dB, which a fresh encoding misses.
 const speckled = "P6 4 4 255\nM^CUDZLGO^`OSBfPW_aPZSCLhMY]Y^ZAbPA\\MXMSO[AEHENE"
 const relit = "P6 4 4 255\nPaFXG]OJRacRVEi\\dadS]VFOkP\\`\\a]DeSD_P[PVR^DHKHQH"
-
-// Runs a scene in which the texture t has been relit since v1.
-fn with_relit_block(scene: fn()) {
-  scenarios.run(
-    main,
-    autostart: false,
-    files: [("old/t.ppm", speckled), ("art/t.ppm", relit)],
-    () => {
-      expect run_command("encode old -o v1")
-        == CommandResult { stdout: "t: 32.3 dB, worst block 32.3 dB at 0,0\n" }
-      scene()
-    },
-  )
-}
-
-const half_sent = "t: 0 kept, 1 half, 0 fresh; 31.8 dB, worst block 31.8 dB at 0,0\n"
-
-test "a block isn't busy if replacing half of it reaches the floor" with scenarios {
-  with_relit_block(() => {
-    options = "--floor 31.8{each("", " --allow-busy")}"
-    message = "the quality floor doesn't fit the budget: it needs 83 bytes, and the budget is 82"
-    expect run_update("--budget 82 {options}") == refusal(message, exit_code: 3)
-    expect read_file_bytes("v2") is none and read_file_bytes("v2.patch") is none
-    expect run_update("--budget 83 {options}")
-      == CommandResult { stdout: "{half_sent}patch: 83 of 83 bytes\n" }
-  })
-}
-
-test "a block is busy if every candidate misses the floor" with scenarios {
-  with_relit_block(() => {
-    kept = "t: 1 kept, 0 half, 0 fresh; 31.0 dB, worst block 31.0 dB at 0,0; 1 below the floor\n"
-    expect run_update("--budget 73 --floor 33 --allow-busy")
-      == CommandResult { stdout: "{kept}patch: 73 of 73 bytes\n" }
-
-    message = "1 block can't reach the quality floor on any budget. "
-      + "The worst is in t at 0,0, with 31.8 dB. Lower --floor, or pass --allow-busy"
-    expect run_update("--budget 1000 --floor 33") == refusal(message, exit_code: 4)
-  })
-}
-
-test "a block that can reach the floor is paid for before a better bargain" with scenarios {
-  with_relit_block(() => {
-    write_file("old/a.ppm", "P6 4 4 255\n{"A".repeat(48)}")
-    write_file("art/a.ppm", "P6 4 4 255\n{"F".repeat(48)}")
-    expect run_command("encode old -o v1")
-      == CommandResult { stdout: "a: exact\nt: 32.3 dB, worst block 32.3 dB at 0,0\n" }
-
-    kept = "a: 1 kept, 0 half, 0 fresh; 35.4 dB, worst block 35.4 dB at 0,0\n"
-    expect run_update("--budget 83 --floor 31.8 --allow-busy")
-      == CommandResult { stdout: "{kept}{half_sent}patch: 83 of 83 bytes\n" }
-  })
-}
-
-test "a block is brought up to the floor even if its artwork hasn't changed" with scenarios {
-  with_relit_block(() => {
-    expect run_update("--budget 73 --floor 30").exit_code == 0
-    again = "update art --old v2 -o v3 --patch v3.patch --floor 31.8 --allow-busy"
-    expect run_command("{again} --budget 82").exit_code == 3
-    expect run_command("{again} --budget 83")
-      == CommandResult { stdout: "{half_sent}patch: 83 of 83 bytes\n" }
-  })
-}
-
-test "a block that's good enough is kept, even with budget to spare" with scenarios {
-  with_relit_block(() => {
-    expect run_update("--budget 1kB --floor 30 --good-enough 31").stdout.starts_with("t: 1 kept")
-    for options in [
-      "--floor 30",
-      "--floor 30 --good-enough 31.1",
-      "--floor 31.8 --good-enough 30",
-    ] {
-      expect run_update("--budget 1kB {options}").stdout == "{half_sent}patch: 83 of 1000 bytes\n"
-    }
-  })
-}
 
 test "a budget or a floor that makes no sense is a usage error" with scenarios {
   with_repainted_wall(() => {
