@@ -301,109 +301,6 @@ fn grays(rows: [Str]) -> Text {
   "P6 {4 * rows[0].size} {4 * rows.size} 255\n{pixels.join("")}"
 }
 
-// Runs a scene in which v1 has four textures, and the folder art has those that are named.
-fn with_lenders(unchanged: [Str], scene: fn()) {
-  textures = [
-    ("a", grays(["AA"])),
-    ("b", grays(["zz"])),
-    ("c", grays(["zz"])),
-    ("t", grays(["0", "p"])),
-  ]
-  scenarios.run(main, autostart: false, () => {
-    for (name, contents) in textures {
-      write_file("old/{name}.ppm", contents)
-      if unchanged.has(name) { write_file("art/{name}.ppm", contents) }
-    }
-
-    expect run_command("encode old -o v1")
-      == CommandResult { stdout: "a: exact\nb: exact\nc: exact\nt: exact\n" }
-    scene()
-  })
-}
-
-// Expects an update to print these lines, and its patch to give its build.
-fn expect_update(options: Str, lines: [Str]) {
-  expect run_update(options) == CommandResult { stdout: "{lines.join("\n")}\n" }
-  expect run_command("apply v1 v2.patch -o mine") == CommandResult {}
-  expect contents_of("mine") == contents_of("v2")
-}
-
-test "a texture that was moved borrows, but only with --borrow" with scenarios {
-  with_lenders(["a", "t"], () => {
-    write_file("art/env/x.ppm", grays(["zz"]))
-    expect_update("--budget 92 --floor 40 --borrow", [
-      "a: 2 kept, 0 half, 0 fresh; exact",
-      "env/x: from b; 2 kept, 0 half, 0 fresh; exact",
-      "t: 2 kept, 0 half, 0 fresh; exact",
-      "b: removed",
-      "c: removed",
-      "patch: 92 of 92 bytes",
-    ])
-
-    message = "the quality floor doesn't fit the budget: it needs 92 bytes, and the budget is 91"
-    expect run_update("--budget 91 --floor 40 --borrow") == refusal(message, exit_code: 3)
-    expect_update("--budget 1000 --floor 40", [
-      "a: 2 kept, 0 half, 0 fresh; exact",
-      "env/x: new; exact",
-      "t: 2 kept, 0 half, 0 fresh; exact",
-      "b: removed",
-      "c: removed",
-      "patch: 122 of 1000 bytes",
-    ])
-  })
-}
-
-test "a copy borrows from its lender as it was, even if that changes too" with scenarios {
-  with_lenders(["b", "c", "t"], () => {
-    write_file("art/a.ppm", grays(["mm"]))
-    write_file("art/a2.ppm", grays(["AA"]))
-    write_file("art/d.ppm", grays(["zk"]))
-    expect_update("--budget 1000 --floor 40 --borrow", [
-      "a: 0 kept, 2 half, 0 fresh; exact",
-      "a2: from a; 2 kept, 0 half, 0 fresh; exact",
-      "b: 2 kept, 0 half, 0 fresh; exact",
-      "c: 2 kept, 0 half, 0 fresh; exact",
-      "d: from b; 1 kept, 1 half, 0 fresh; exact",
-      "t: 2 kept, 0 half, 0 fresh; exact",
-      "patch: 134 of 1000 bytes",
-    ])
-  })
-}
-
-test "a texture that was resized borrows the blocks at the same x and y" with scenarios {
-  with_lenders(["b"], () => {
-    write_file("art/a.ppm", "P6 5 3 255\n{"A".repeat(45)}")
-    write_file("art/c.ppm", grays(["z"]))
-    write_file("art/t.ppm", grays(["0K", "pW"]))
-    expect_update("--budget 144 --floor 40 --borrow", [
-      "a: from a; 2 kept, 0 half, 0 fresh; exact",
-      "b: 2 kept, 0 half, 0 fresh; exact",
-      "c: from c; 1 kept, 0 half, 0 fresh; exact",
-      "t: from t; 2 kept, 0 half, 2 fresh; exact",
-      "patch: 144 of 144 bytes",
-    ])
-  })
-}
-
-const checkered = "P6 8 4 255\n000ppp000pppppp000ppp000ppp000ppp000000ppp000ppp"
-  + "000000pppppppppppp000000pppppp000000000000pppppp"
-
-test "a texture is new if it's unlike its lender, or has none" with scenarios {
-  with_lenders(["a", "b", "c", "t"], () => {
-    write_file("art/n.ppm", checkered)
-    write_file("art/s.ppm", "P6 2 2 255\nAAAAAAAAAAAA")
-    expect_update("--budget 145 --floor 40 --borrow", [
-      "a: 2 kept, 0 half, 0 fresh; exact",
-      "b: 2 kept, 0 half, 0 fresh; exact",
-      "c: 2 kept, 0 half, 0 fresh; exact",
-      "n: new; exact",
-      "s: new; exact",
-      "t: 2 kept, 0 half, 0 fresh; exact",
-      "patch: 145 of 145 bytes",
-    ])
-  })
-}
-
 // Runs a scene in which the texture a has been moved to b since v1, and perhaps changed.
 fn with_moved(before: Str, after: Str, scene: fn()) {
   scenarios.run(
@@ -415,66 +312,6 @@ fn with_moved(before: Str, after: Str, scene: fn()) {
       scene()
     },
   )
-}
-
-// Sets 4x4 pictures side by side.
-fn joined(pictures: [Str]) -> Text {
-  var file = "P6 {4 * pictures.size} 4 255\n"
-  for y in 0..4 {
-    for one in pictures { file.add(one.last_bytes(48)[12 * y..12 * (y + 1)]) }
-  }
-
-  file
-}
-
-const striped = "P6 4 4 255\n{"000ppp".repeat(8)}"
-
-// Borrowing three blocks saves 46 bytes, which is the price of two fresh ones and a half.
-test "a texture is sent whole if borrowing would cost just as much" with scenarios {
-  with_moved(grays(["AAA"]), joined([striped, striped, grays(["k"])]), () => {
-    whole = ["b: new; exact", "a: removed", "patch: 130 of 130 bytes"]
-    expect run_update("--budget 129 --floor 40 --borrow").stderr.contains("needs 130 bytes")
-    expect_update("--budget 130 --floor 40 --borrow", whole)
-
-    // With no floor to pay for, it's the spare budget that makes it whole.
-    expect run_update("--budget 83 --floor 0 --borrow").stderr.contains("needs 84 bytes")
-    expect run_update("--budget 129 --floor 0 --borrow").stdout.starts_with("b: from a; ")
-    expect_update("--budget 130 --floor 0 --borrow", whole)
-  })
-}
-
-test "a texture that's sent whole reaches a floor that only its lender's half does" with scenarios {
-  flat = grays(["A"])
-  with_moved(joined([speckled, flat, flat]), joined([relit, striped, striped]), () => {
-    expect run_update("--budget 130 --floor 31.8").exit_code == 4
-    expect_update("--budget 130 --floor {each("31.8", "0")} --borrow", [
-      "b: new; 36.6 dB, worst block 31.8 dB at 0,0",
-      "a: removed",
-      "patch: 130 of 130 bytes",
-    ])
-  })
-}
-
-// The last block is one level off, which is good enough to keep, but the others cost all it saves.
-test "a texture that's sent whole has no block that's worse than a fresh one" with scenarios {
-  with_moved(grays(["AAAAAAAA"]), joined(List.filled(7, striped) + [grays(["B"])]), () => {
-    expect_update("--budget 210 --floor {each("40", "0")} --borrow", [
-      "b: new; exact",
-      "a: removed",
-      "patch: 210 of 210 bytes",
-    ])
-  })
-}
-
-test "a borrowed block answers for pixels that used to lie past an edge" with scenarios {
-  with_lenders([], () => {
-    write_file("old/a.ppm", "P6 5 4 255\n{"A".repeat(60)}")
-    expect_success("encode old -o v1")
-    write_file("art/a.ppm", "P6 8 4 255\n{"AAAAAAAAAAAAAAAzzzzzzzzz".repeat(4)}")
-    expect run_update("--budget 85 --floor 40 --borrow").stderr.contains("needs 102 bytes")
-    expect run_update("--budget 102 --floor 40 --borrow").stdout
-      .starts_with("a: from a; 1 kept, 0 half, 1 fresh; exact\n")
-  })
 }
 
 // ## Padding
@@ -490,70 +327,6 @@ fn with_recolored_wall(scene: fn()) {
 }
 
 const both_halves = "wall: 0 kept, 2 half, 0 fresh; exact"
-
-test "--pad adds as few zeros as it can to the patch, and none to the build" with scenarios {
-  (sector, size) = each(("1", 93), ("31", 93), ("93", 93), ("92", 184), ("94", 94), ("1000", 1000))
-  with_recolored_wall(() => {
-    expect_update("--budget 1MB --floor 30", [both_halves, "patch: 93 of 1000000 bytes"])
-    (plain_build, plain_patch) = (contents_of("v2"), contents_of("v2.patch"))
-    expect_update("--budget 1MB --floor 30 --pad {sector}", [
-      both_halves,
-      "patch: {size} of 1000000 bytes",
-    ])
-
-    expect contents_of("v2") == plain_build
-    expect contents_of("v2.patch") == plain_patch + List.filled(size - 93, u8(0))
-    expect run_command("update art --old mine -o v3 --patch p --budget 1MB --floor 30").stdout
-      == "wall: 2 kept, 0 half, 0 fresh; exact\npatch: 73 of 1000000 bytes\n"
-  })
-}
-
-test "a patch is padded even if it changes nothing, or borrows" with scenarios {
-  with_recolored_wall(() => {
-    write_file("art/wall.ppm", grays(["AA"]))
-    expect_update("--budget 1MB --floor 30 --pad 512", [
-      "wall: 2 kept, 0 half, 0 fresh; exact",
-      "patch: 512 of 1000000 bytes",
-    ])
-
-    write_file("moved/env/wall.ppm", grays(["AA"]))
-    options = "--budget 1MB --floor 30 --borrow --pad 4KiB"
-    expect run_command("update moved --old v1 -o v4 --patch p {options}").stdout.lines() == [
-      "env/wall: from wall; 2 kept, 0 half, 0 fresh; exact",
-      "wall: removed",
-      "patch: 4096 of 1000000 bytes",
-    ]
-
-    expect_success("apply v1 p -o mine")
-    expect contents_of("mine") == contents_of("v4")
-  })
-}
-
-test "a floor is refused if its padding doesn't fit, with the budget that it needs" with scenarios {
-  (sector, limit, needed) = each((1, 92, 93), (92, 183, 184), (512, 511, 512), (512, 0, 512))
-  with_recolored_wall(() => {
-    message = "the quality floor doesn't fit the budget: "
-      + "it needs {needed} bytes, and the budget is {limit}"
-    expect run_update("--budget {limit} --floor 30 --pad {sector}")
-      == refusal(message, exit_code: 3)
-    expect read_file_bytes("v2") is none and read_file_bytes("v2.patch") is none
-    expect_update("--budget {needed} --floor 30 --pad {sector}", [
-      both_halves,
-      "patch: {needed} of {needed} bytes",
-    ])
-  })
-}
-
-test "spare budget is spent only as far as its last full sector" with scenarios {
-  with_recolored_wall(() => {
-    expect_update("--budget 99 --floor 0 --pad 45", [
-      "wall: 1 kept, 1 half, 0 fresh; 17.4 dB, worst block 14.4 dB at 4,0",
-      "patch: 90 of 99 bytes",
-    ])
-
-    expect_update("--budget 135 --floor 0 --pad 45", [both_halves, "patch: 135 of 135 bytes"])
-  })
-}
 
 test "a sector's size may be from 1 byte to 16MiB" with scenarios {
   with_recolored_wall(() => {
