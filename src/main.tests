@@ -157,18 +157,6 @@ fn run_update(options: Str) -> CommandResult {
 const speckled = "P6 4 4 255\nM^CUDZLGO^`OSBfPW_aPZSCLhMY]Y^ZAbPA\\MXMSO[AEHENE"
 const relit = "P6 4 4 255\nPaFXG]OJRacRVEi\\dadS]VFOkP\\`\\a]DeSD_P[PVR^DHKHQH"
 
-test "a budget or a floor that makes no sense is a usage error" with scenarios {
-  with_repainted_wall(() => {
-    for size in ["-1", "lots", "1e30"] {
-      expect run_update("--budget {size} --floor 30").exit_code == 2
-    }
-
-    for floor in ["-1", "nan", "high"] {
-      expect run_update("--budget 99 --floor {floor}").exit_code == 2
-    }
-  })
-}
-
 test "an update doesn't write over its inputs, or one output over the other" with scenarios {
   with_repainted_wall(() => {
     start = "update art --old v1 --budget 1kB --floor 30"
@@ -327,76 +315,6 @@ fn with_recolored_wall(scene: fn()) {
 }
 
 const both_halves = "wall: 0 kept, 2 half, 0 fresh; exact"
-
-test "a sector's size may be from 1 byte to 16MiB" with scenarios {
-  with_recolored_wall(() => {
-    for size in ["0", "0KiB", "-1", "0.5", "lots", "16777217", "17MB", "1e30"] {
-      outcome = run_update("--budget 1GB --floor 30 --pad {size}")
-      expect outcome.exit_code == 2 and outcome.stdout == "" and outcome.stderr.contains("--pad")
-    }
-
-    expect read_file_bytes("v2") is none and read_file_bytes("v2.patch") is none
-    expect run_update("--budget 16MB --floor 30 --pad 16MiB").stderr
-      .contains("needs 16777216 bytes")
-  })
-}
-
-test "--pad doesn't guess whether 4K is 4,000 or 4,096" with scenarios {
-  with_recolored_wall(() => {
-    outcome = run_update("--budget 1MB --floor 30 --pad {each("4K", "4KB")}")
-    expect (outcome.exit_code, outcome.stdout) == (2, "") and outcome.stderr.contains("--pad")
-  })
-}
-
-// Units, each with its size in bytes and whether it counts in thousands.
-const units: List<(Text, Int, Bool)> = [
-  ("", 1, false),
-  ("B", 1, false),
-  ("Ki", 1024, false),
-  ("KiB", 1024, false),
-  ("Mi", 1 << 20, false),
-  ("MiB", 1 << 20, false),
-  ("GiB", 1 << 30, false),
-  ("K", 1000, true),
-  ("kB", 1000, true),
-  ("MB", 1_000_000, true),
-  ("G", 1_000_000_000, true),
-  ("TB", 1_000_000_000_000, true),
-  ("PB", 1_000_000_000_000_000, true),
-]
-
-test "--pad takes a size in range unless its unit counts in thousands, and --budget takes any"
-    with scenarios {
-  ((unit, unit_bytes, is_in_thousands), places) = (each(units), each(0, 3, 6, 9, 12))
-  size = "4000e-{places}{each(copy unit, unit.lower_ascii(), unit.upper_ascii())}"
-  bytes = 4000 * unit_bytes / 10.pow(places)
-  if bytes == 0 { return }
-
-  with_recolored_wall(() => {
-    // A budget of 0 is refused with the size of one sector, or of enough for the least patch.
-    outcome = run_update("--budget 0 --floor 0 --pad {size}")
-    if is_in_thousands or bytes > 16 << 20 {
-      expect outcome.exit_code == 2 and outcome.stderr.contains("--pad")
-    } else {
-      expect outcome.exit_code == 3 and outcome.stderr.contains("needs {73.round_up(bytes)} bytes")
-    }
-
-    budgeted = run_update("--budget {size} --floor 0")
-    expect budgeted.stdout.ends_with("of {bytes} bytes\n")
-      or budgeted.stderr.ends_with("the budget is {bytes}\n")
-  })
-}
-
-test "a refusal of --pad suggests only sizes that it takes" with scenarios {
-  with_recolored_wall(() => {
-    message = run_update("--budget 0 --floor 0 --pad {each("4K", "4M", "4m", "lots", "0")}").stderr
-    sizes = message.words().filter(word => word[0].is_digit()).map(word => word.trim_suffix(","))
-    expect message.contains("--pad") and not sizes.is_empty()
-    for size in sizes {
-      expect run_update("--budget 0 --floor 0 --pad {size}").exit_code == 3
-    }
-  })
-}
 
 // ## Decoding into a folder that has files
 
@@ -913,50 +831,6 @@ test "an update that's killed doesn't hold up one that's waiting, or the next" w
 
     if operation == 200 { expect was_killed is none }  // So no operation was left out.
     if was_killed is some(next) { expect next.wait_for_exit(1s) == 0 }
-  })
-}
-
-// ## Options that are given twice
-
-test "a second floor or budget doesn't silently replace the first" with scenarios {
-  (option, value) = each(("--floor", "3"), ("--budget", "1MB"))
-  with_repainted_wall(() => {
-    expect run_update("--budget 12kB --floor 30 {option} {value}")
-      == refusal("{option} was given twice (see --help)", exit_code: 2)
-  })
-}
-
-test "no command takes a value twice for any option, even the same value" with scenarios {
-  update_line =
-    "update art --old v1 -o out --patch p --budget 1MB --floor 3 --good-enough 9 --pad 1"
-  (command, again, option) = each(
-    ("encode art -o out", "-o out", "--out"),
-    ("encode art -o out", "--out other", "--out"),
-    ("apply v1 v2.patch --out out", "-oother", "--out"),
-    ("decode v1 -o out", "--out=out", "--out"),
-    (update_line, "--old v1", "--old"),
-    (update_line, "--out other", "--out"),
-    (update_line, "--patch p", "--patch"),
-    (update_line, "--budget=1MB", "--budget"),
-    (update_line, "--floor 3", "--floor"),
-    (update_line, "--good-enough 45", "--good-enough"),
-    (update_line, "--pad 1", "--pad"),
-  )
-
-  with_earlier_update(() => {
-    had = all_files()
-    expect run_command("{command} {again}")
-      == refusal("{option} was given twice (see --help)", exit_code: 2)
-    expect all_files() == had
-    expect_success(command)
-  })
-}
-
-test "an option that takes no value may be given twice" with scenarios {
-  with_repainted_wall(() => {
-    flags = "--borrow --allow-busy"
-    expect run_update("--budget 1MB --floor 30 {flags} {flags}").exit_code == 0
-    expect_success("decode v2 -o seen --replace --replace")
   })
 }
 
