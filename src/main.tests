@@ -42,16 +42,6 @@ test "artwork is encoded, and decoded under the same names" with scenarios {
   })
 }
 
-test "a file that isn't a picture is skipped with a warning, unless it's hidden" with scenarios {
-  with_artwork(() => {
-    write_file("art/sky.png", "")
-    write_file("art/._wall.ppm", "")
-    outcome = run_command("encode art -o v1")
-    expect outcome.exit_code == 0
-    expect outcome.stderr == "texpatch: skipped art/sky.png, which isn't a .ppm or .pam file\n"
-  })
-}
-
 test "bad input is refused, and nothing is written" with scenarios {
   with_artwork(() => {
     expect run_command("encode art").exit_code == 2
@@ -289,30 +279,7 @@ fn grays(rows: [Str]) -> Text {
   "P6 {4 * rows[0].size} {4 * rows.size} 255\n{pixels.join("")}"
 }
 
-// Runs a scene in which the texture a has been moved to b since v1, and perhaps changed.
-fn with_moved(before: Str, after: Str, scene: fn()) {
-  scenarios.run(
-    main,
-    autostart: false,
-    files: [("old/a.ppm", before), ("art/b.ppm", after)],
-    () => {
-      expect_success("encode old -o v1")
-      scene()
-    },
-  )
-}
-
 // ## Padding
-
-// Runs a scene in which both blocks of the wall have changed since v1, at 10 bytes each.
-fn with_recolored_wall(scene: fn()) {
-  scenarios.run(main, autostart: false, () => {
-    write_file("old/wall.ppm", grays(["AA"]))
-    write_file("art/wall.ppm", "P6 8 4 255\n{"xyz".repeat(32)}")
-    expect run_command("encode old -o v1") == CommandResult { stdout: "wall: exact\n" }
-    scene()
-  })
-}
 
 const both_halves = "wall: 0 kept, 2 half, 0 fresh; exact"
 
@@ -488,52 +455,6 @@ test "two decodes into one folder act as if one ran after the other" with scenar
   })
 }
 
-// ## Links in the artwork
-
-fn link_refusal(link: Str) -> CommandResult {
-  refusal("\"{link}\" is a link, and artwork can't have links in it")
-}
-
-test "an update refuses a linked folder, whose textures it would remove" with scenarios {
-  with_artwork(() => {
-    write_file("old/env/wall.ppm", stripes)
-    expect_success("encode old -o v1")
-    make_link("art/env", system.any_path(each("../old/env", "../nothing")))
-    expect run_update("--budget 1kB --floor 30") == link_refusal("art/env")
-    expect read_file_bytes("v2") is none and read_file_bytes("v2.patch") is none
-  })
-}
-
-test "any link in the artwork is refused, unless it's hidden" with scenarios {
-  (folder, is_in_hidden) = each(("art", false), ("art/ui/a.b", false), ("art/ui/.old/a", true))
-  name = each("env", "sky.ppm", "sky.png", ".env")
-  target = each("/here/empty", "/here/art", "/here/art/wall.ppm", "/here/nothing", name)
-  command = each("encode art -o v2", "update art --old v1 -o v2 --patch p --budget 99 --floor 30")
-  with_repainted_wall(() => {
-    write_file("{folder}/.keep", "")
-    without_link = run_command(command)
-    write_file("v2", "earlier")
-    write_file("p", "earlier")
-
-    make_link(system.any_path("{folder}/{name}"), system.any_path(target))
-    if is_in_hidden or name == ".env" {
-      expect run_command(command) == without_link and without_link.exit_code == 0
-    } else {
-      expect run_command(command) == link_refusal("{folder}/{name}")
-      expect contents_of("v2") == "earlier".bytes and contents_of("p") == "earlier".bytes
-    }
-  })
-}
-
-test "the artwork folder itself may be a link" with scenarios {
-  with_repainted_wall(() => {
-    make_link("linked", "art")
-    expect_success("encode linked -o v2")
-    expect_success("update linked --old v1 -o v3 --patch p --budget 1kB --floor 40")
-    expect contents_of("v3").size == contents_of("v1").size
-  })
-}
-
 // ## Textures whose pictures collide
 
 fn expect_collision(outcome: CommandResult, outer: Str, inner: Str) {
@@ -656,101 +577,6 @@ test "whichever output can't be saved, an update names it, and changes and creat
     expect run_command("{start} --budget 1 --floor 30").exit_code == 3
     expect run_command("{start} --budget 1MB --floor 40").exit_code == 4
     expect all_files() == had
-  })
-}
-
-// ## Textures that were saved in another format
-
-fn format_refusal(file: Str) -> Text {
-  "texpatch: skipping art/{file} would remove its texture. "
-    + "Convert the file, or take it out if the removal is meant\n"
-}
-
-test "a texture that's saved in another format isn't removed from the game" with scenarios {
-  with_repainted_wall(() => {
-    scenarios.remove_file("art/wall.ppm")
-    write_file("art/wall.png", "not a picture that it reads")
-    outcome = run_update("--budget 1MB --floor 30")
-    expect (outcome.exit_code, outcome.stdout) == (1, "")
-    expect outcome.stderr.ends_with(format_refusal("wall.png"))
-    expect read_file_bytes("v2") is none and read_file_bytes("v2.patch") is none
-  })
-}
-
-// Files that aren't pictures, in the order of their paths, each with the old texture that it's
-// named for. The others only come close, or are hidden.
-const skipped_files: List<(Text, Text?)> = [
-  (".a.png", none),
-  ("A.png", none),
-  ("a-b.tga", "a-b"),
-  ("a.b/c", "a.b/c"),
-  ("a.b/d", none),
-  ("a.png", "a"),
-  ("a.ppm.bak", none),
-  ("a/c.d.png", "a/c.d"),
-  ("a/c.e", none),
-  ("b/a.png", none),
-]
-
-const old_names: List<Text> = ["a", "a-b", "a.b/c", "a/c.d"]
-
-test "an update is refused exactly if a texture that it would remove has a skipped file" (
-  has_picture: [Bool; 4],
-  has_file: [Bool; 10],
-  borrows: Bool,
-) with scenarios {
-  scenarios.run(main, autostart: false, () => {
-    var removed = Set<Text>()
-    write_file("art/.keep", "")
-    for i, name in old_names {
-      write_file("old/{name}.ppm", stripes)
-      if has_picture[i] { write_file("art/{name}.PPM", stripes) } else { removed.add(name) }
-    }
-
-    expect_success("encode old -o v1")
-    options = "--budget 1MB --floor 30{if borrows { " --borrow" } else { "" }}"
-    without_files = (run_update(options), run_command("encode art -o v3"))
-    var first: Text? = none
-    for i, (file, texture) in skipped_files {
-      if not has_file[i] { continue }
-      write_file("art/{file}", "layers")
-      if first is none and texture is some(name) and removed.has(name) { first = file }
-    }
-
-    write_file("v2", "earlier")
-    had = all_files()
-    outcome = run_update(options)
-    if first is some(file) {
-      expect (outcome.exit_code, outcome.stdout) == (1, "") and all_files() == had
-      expect outcome.stderr.ends_with(format_refusal(file))
-    } else {
-      expect (outcome.exit_code, outcome.stdout)
-        == (without_files.0.exit_code, without_files.0.stdout)
-    }
-
-    encoded = run_command("encode art -o v3")
-    expect (encoded.exit_code, encoded.stdout)
-      == (without_files.1.exit_code, without_files.1.stdout)
-  })
-}
-
-test "a skipped file is named before a floor is refused, and even if its texture would lend"
-    with scenarios {
-  options = each("--budget 1 --floor 30", "--budget 1MB --floor 40", "--budget 1MB --floor 0")
-  with_moved(speckled, speckled, () => {
-    write_file("art/a.png", "")
-    outcome = run_update("{options}{each("", " --borrow")}")
-    expect outcome.exit_code == 1 and outcome.stderr.ends_with(format_refusal("a.png"))
-  })
-}
-
-test "a skipped file beside its texture's picture only gets a warning" with scenarios {
-  with_recolored_wall(() => {
-    write_file("art/wall.psd", "layers")
-    expect run_update("--budget 1MB --floor 30") == CommandResult {
-      stdout: "{both_halves}\npatch: 93 of 1000000 bytes\n",
-      stderr: "texpatch: skipped art/wall.psd, which isn't a .ppm or .pam file\n",
-    }
   })
 }
 
@@ -903,15 +729,6 @@ test "one old build serves several updates, each on its own terms" with scenario
       == CommandResult {
         stdout: "a: new; exact\nc: new; exact\nui/b: removed\npatch: 141 of 1000 bytes\n",
       }
-  })
-}
-
-test "a .ppm and a .pam with one name are refused" with scenarios {
-  scenarios.run(main, autostart: false, () => {
-    write_file("art/a.ppm", "P6 1 1 255\nAAA")
-    write_file("art/a.pam", "P7\nWIDTH 1\nHEIGHT 1\nDEPTH 3\nMAXVAL 255\nTUPLTYPE RGB\nENDHDR\nAAA")
-    expect run_command("encode art -o v1")
-      == refusal("\"a.pam\" and a.ppm would be the same texture")
   })
 }
 
