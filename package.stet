@@ -6,6 +6,6 @@ limits src/main.stet
   // name the folder above an option's file. So the claims at the top of src/main.stet say which
   // files it reads and writes.
   may edit anything
-  only src/main, src/saving, src/decoded may use files except files.read
-  only src/main, src/saving, src/decoded, src/artwork may use files.read
+  only src/main, src/outputs, src/decoded may use files except files.read
+  only src/main, src/outputs, src/decoded, src/artwork may use files.read
   nobody may use system.any_path

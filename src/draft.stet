@@ -15,7 +15,7 @@ pub data Subject { name: Text, picture: Picture, lender: Size? }
 
 // How the patch is to carry a texture. `old_position` is where players have it, under the same name
 // and size.
-pub type Plan = edit_old(old_position: Size) | borrow(Loan) | send_whole
+pub type Route = edit_old(old_position: Size) | borrow(Loan) | send_whole
 
 // `saving` is how much less of the patch a texture takes if it borrows, before any edit. `best` is
 // what to send if the edits use that up.
@@ -25,13 +25,13 @@ pub data Loan { lender: Size, saving: Int, best: List<Fit> }
 // pass it with the edits that the floor needs, and again with those that the budget has bought.
 pub fn Loan.is_worthwhile(self, price_of_edits: Int) -> Bool { price_of_edits < @saving }
 
-// `found` has an item for each block. So does `own_blocks`, unless the plan is to edit the old
+// `found` has an item for each block. So does `own_blocks`, unless the route is to edit the old
 // ones, since copying those would slow an update.
-pub data Draft { plan: Plan, found: List<Candidates>, own_blocks: List<Block> = [] }
+pub data Draft { route: Route, found: List<Candidates>, own_blocks: List<Block> = [] }
 
 // Returns the blocks that ship if nothing is bought.
 pub fn Draft.kept(self, previous: Build) -> [Block] {
-  :edit_old(old_position) = @plan else return @own_blocks
+  :edit_old(old_position) = @route else return @own_blocks
   previous.blocks_of(previous.textures[old_position])
 }
 
@@ -49,11 +49,11 @@ pub fn Draft.new(subject: Subject, previous: Build, standard: Standard) -> Draft
       candidates.for_old_block(artwork.tile(at), old_blocks[at], standard)
     })
 
-    return Draft { plan: :edit_old(old_position), found }
+    return Draft { route: :edit_old(old_position), found }
   }
 
   found = parallel.filled_by(count, at => candidates.for_new_block(artwork.tile(at), standard))
-  Draft { plan: :send_whole, found, own_blocks: found.map(options => options.fresh) }
+  Draft { route: :send_whole, found, own_blocks: found.map(options => options.fresh) }
 }
 
 fn with_lender(subject: Subject, lender: Size, previous: Build, standard: Standard) -> Draft {
@@ -70,10 +70,10 @@ fn with_lender(subject: Subject, lender: Size, previous: Build, standard: Standa
   loan = Loan { lender, saving, best: blocks.map(options => options.best) }
   if loan.is_worthwhile(budget.floor_price(blocks.map(options => options.found.offer))) {
     found = blocks.map(options => options.found)
-    Draft { plan: :borrow(loan), found, own_blocks: blocks.map(options => options.kept) }
+    Draft { route: :borrow(loan), found, own_blocks: blocks.map(options => options.kept) }
   } else {
     found = blocks.map(options => options.only_best())
-    Draft { plan: :send_whole, found, own_blocks: loan.best.map(best => best.block) }
+    Draft { route: :send_whole, found, own_blocks: loan.best.map(best => best.block) }
   }
 }
 
@@ -86,20 +86,20 @@ pub fn Subject.has_fair_lender(self, previous: Build) -> Bool {
 // ## A draft, as the claims describe it
 
 pub spec fn Draft.is_true_to(self, subject: Subject, previous: Build, standard: Standard) -> Bool {
-  subject.allows_plan(previous, standard, @plan)
+  subject.allows_route(previous, standard, @route)
     and @kept(previous).size == subject.block_count()
     and @found.size == subject.block_count()
     and every at, found in @found {
-      subject.has_candidates(previous, standard, @plan, at, @kept(previous)[at], found)
+      subject.has_candidates(previous, standard, @route, at, @kept(previous)[at], found)
     }
 }
 
 // Just the textures that players have are edited, and each block that a loan holds in reserve was
 // measured on the pixels that it stands for.
-pub spec fn Subject.allows_plan(self, previous: Build, standard: Standard, plan: Plan) -> Bool {
-  position = if plan is :edit_old(old_position) { some(old_position) } else { none }
+pub spec fn Subject.allows_route(self, previous: Build, standard: Standard, route: Route) -> Bool {
+  position = if route is :edit_old(old_position) { some(old_position) } else { none }
   position == previous.find(@name, @picture.dimensions)
-    and if plan is :borrow(loan) {
+    and if route is :borrow(loan) {
       @lender == loan.lender
         and loan.saving <= @lent_bytes(previous) - 2
         and loan.best.size == @block_count()
@@ -114,7 +114,7 @@ pub spec fn Subject.has_candidates(
   self,
   previous: Build,
   standard: Standard,
-  plan: Plan,
+  route: Route,
   at: Int,
   kept: Block,
   found: Candidates,
@@ -123,7 +123,7 @@ pub spec fn Subject.has_candidates(
 
   (artwork, had) = (@picture.tile(at), @old_block(previous, at))
   standard.is_true_offer(artwork, had, kept, found)
-    and if plan is :send_whole {
+    and if route is :send_whole {
       candidates.is_as_good_as_fresh(artwork, kept)
     } else {
       had is none or had == kept

@@ -15,7 +15,7 @@ import ./outcome { OutOfReach }
 import ./patch
 import ./quality { Level }
 import ./report
-import ./saving { UpdateFiles, check_apart, save_build }
+import ./outputs { UpdateFiles, check_apart, save_build }
 import ./survey { Survey }
 import ./update { Release }
 
@@ -31,7 +31,7 @@ claim never uses files except [
   io.stat,
   io.is_within,
   file_details.resolve_link,
-  saving.lock_folder_of,
+  outputs.lock_folder_of,
   decode,
 ]
 
@@ -43,7 +43,7 @@ claim before io.save_with(path, _, _) {
 }
 
 claim before io.Folder.open_or_create(path) { was_given(:picture_folder, path) }
-claim before saving.lock_folder_of(path) { was_given(:patch_output, path) }
+claim before outputs.lock_folder_of(path) { was_given(:patch_output, path) }
 
 // It reads only its inputs, and what's at an output already.
 claim before io.read(path, _) {
@@ -224,7 +224,7 @@ fn decode(file: cli.File, options: DecodeOptions) {
   decoded.check_names(release)
   folder = io.Folder.open_or_create(options.out.path())
   if io.stat(file.path()) is some(input) and decoded.would_replace(release, folder, input) {
-    fail saving.clash(options.out, file)
+    fail outputs.clash(options.out, file)
   }
 
   if options.replace {

@@ -21,14 +21,14 @@ pub data Shipment { fate: Fate, blocks: List<Block>, errors: List<SquaredError> 
 
 // For the survey's ith texture. `all_choices` has a choice for each block of every texture.
 pub fn Shipment.new(survey: Survey, i: Size, all_choices: [Choice]) -> Shipment {
-  require i < survey.plans.size, all_choices.size == survey.offers.size
+  require i < survey.routes.size, all_choices.size == survey.offers.size
   proved require budget.are_good(survey.offers, all_choices)
 
   claim result.is_true_to(survey.subjects[i], survey.previous, survey.standard)
 
   texture = survey.unedited.textures[i]
   (start, choices) = (texture.start, all_choices[texture.start..texture.end])
-  fate: Fate = match survey.plans[i] {
+  fate: Fate = match survey.routes[i] {
     :edit_old(_) => :edited(Tally(choices, has_old_block: _ => true))
     :send_whole => :sent_whole
     :borrow(loan) if loan.is_worthwhile(choices.sum(choice => choice.price)) => {

@@ -5,7 +5,7 @@ import ./block { Block }
 import ./budget { Choice, Offer }
 import ./build { Build }
 import ./candidates { Candidates, Standard }
-import ./draft { Draft, Plan, Subject }
+import ./draft { Draft, Route, Subject }
 import ./lenders { Finder }
 import ./patch { Lenders }
 import ./picture { Picture }
@@ -21,23 +21,30 @@ pub type Survey {
   replacements: List<Replacements> = [],
 
   // This has an item for each texture.
-  pub readonly plans: List<Plan> = [],
+  pub readonly routes: List<Route> = [],
 
   // What has been added, for the claims to measure against.
   pub readonly subjects: ProofOnly<List<Subject>> = proof_only([]),
 }
   claim @offers.size == @unedited.blocks.size and @replacements.size == @offers.size
-  claim has_textures_for(@unedited, @subjects) and @plans.size == @subjects.size
+  claim has_textures_for(@unedited, @subjects) and @routes.size == @subjects.size
 
   claim every i, subject in @subjects {
-    subject.has_fair_lender(@previous) and subject.allows_plan(@previous, @standard, @plans[i])
+    subject.has_fair_lender(@previous) and subject.allows_route(@previous, @standard, @routes[i])
   }
 
   claim every i, subject in @subjects {
     every at in 0..subject.block_count() {
       position = @unedited.textures[i].start + at
       found = @replacements[position].with_offer(@offers[position])
-      subject.has_candidates(@previous, @standard, @plans[i], at, @unedited.blocks[position], found)
+      subject.has_candidates(
+        @previous,
+        @standard,
+        @routes[i],
+        at,
+        @unedited.blocks[position],
+        found,
+      )
     }
   }
 
@@ -70,7 +77,7 @@ pub fn Survey.add(edit self, name: Str, artwork: Picture) {
   @subjects = proof_only(@subjects + [subject])
   @unedited.add(name, artwork.dimensions, drafted.kept(@previous))
   record(drafted.found, edit @offers, edit @replacements)
-  @plans.push(take drafted.plan)
+  @routes.push(take drafted.route)
 }
 
 fn Survey.lender_for(edit self, name: Str, artwork: Picture) -> Size? {
@@ -101,11 +108,11 @@ pub fn Survey.block_for(self, position: Size, choice: Choice) -> Block {
   }
 }
 
-// Returns the lender of each texture that's planned to borrow.
-pub fn Survey.planned_lenders(self) -> Lenders {
+// Returns the lender of each texture whose route is to borrow.
+pub fn Survey.possible_lenders(self) -> Lenders {
   var lenders = Map<Size, Size>()
-  for i, plan in @plans {
-    if plan is :borrow(loan) { lenders[i] = loan.lender }
+  for i, route in @routes {
+    if route is :borrow(loan) { lenders[i] = loan.lender }
   }
 
   lenders

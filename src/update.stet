@@ -40,7 +40,7 @@ pub fn release(survey: Survey, max_bytes: Int, sector_size: Size = 1) -> Release
   // A release is refused for just two reasons.
   claim (fails OutOfReach { .. }) == (not survey.standard.allows_busy and survey.has_busy_block())
   claim if not fails OutOfReach { .. } {
-    price = patch.overhead(survey.previous, survey.unedited, survey.planned_lenders())
+    price = patch.overhead(survey.previous, survey.unedited, survey.possible_lenders())
       + budget.least_price(survey.offers)
     least = (price + sector_size - 1) / sector_size * sector_size
     if least <= max_bytes { succeeds } else { fails OverBudget { needed } and needed == least }
@@ -49,7 +49,7 @@ pub fn release(survey: Survey, max_bytes: Int, sector_size: Size = 1) -> Release
   proof only_busy_blocks_are_out_of_reach(survey)
   if outcome.out_of_reach(survey) is some(refusal) { fail refusal }
 
-  overhead = patch.overhead(survey.previous, survey.unedited, survey.planned_lenders())
+  overhead = patch.overhead(survey.previous, survey.unedited, survey.possible_lenders())
   usable = max_bytes - max_bytes % sector_size
   choices = budget.choose(survey.offers, usable - overhead) catch refusal {
     fail OverBudget { needed: (overhead + refusal.needed).round_up(sector_size) }

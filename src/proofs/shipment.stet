@@ -13,7 +13,7 @@ proof fn good_choices_give_good_blocks(survey: Survey, i: Int, choices: [Choice]
   claim every at, shipped in blocks {
     (artwork, had) = (subject.picture.tile(at), subject.old_block(survey.previous, at))
     survey.standard.allows(artwork, had, shipped)
-      and if survey.plans[i] is :send_whole {
+      and if survey.routes[i] is :send_whole {
         candidates.is_as_good_as_fresh(artwork, shipped)
       } else {
         candidates.is_kept_or_better(artwork, had, shipped)
@@ -30,11 +30,11 @@ proof fn good_choices_give_good_blocks(survey: Survey, i: Int, choices: [Choice]
     )
   }
 
-  claim if survey.plans[i] is :borrow(_) {
+  claim if survey.routes[i] is :borrow(_) {
     subject.price_of_edits(survey.previous, blocks) <= choices.sum(choice => choice.price)
   }
 
-  if survey.plans[i] is :borrow(_) {
+  if survey.routes[i] is :borrow(_) {
     prove every at in 0..blocks.size {
       subject.price_of_edit(survey.previous, blocks, at) <= choices[at].price
     }
