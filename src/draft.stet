@@ -36,8 +36,6 @@ pub fn Draft.kept(self, previous: Build) -> [Block] {
 }
 
 pub fn Draft.new(subject: Subject, previous: Build, standard: Standard) -> Draft {
-  require subject.has_fair_lender(previous)
-
   claim result.is_true_to(subject, previous, standard)
 
   if subject.lender is some(lender) { return with_lender(subject, lender, previous, standard) }
@@ -57,7 +55,8 @@ pub fn Draft.new(subject: Subject, previous: Build, standard: Standard) -> Draft
 }
 
 fn with_lender(subject: Subject, lender: Size, previous: Build, standard: Standard) -> Draft {
-  require subject.lender == lender, subject.has_fair_lender(previous)
+  require subject.lender == lender, lender < previous.textures.size
+  require previous.find(subject.name, subject.picture.dimensions) is none
 
   claim result.is_true_to(subject, previous, standard)
 
@@ -77,21 +76,22 @@ fn with_lender(subject: Subject, lender: Size, previous: Build, standard: Standa
   }
 }
 
-// Only a texture that players lack has a lender.
-pub fn Subject.has_fair_lender(self, previous: Build) -> Bool {
-  lender = @lender else return true
-  lender < previous.textures.size and previous.find(@name, @picture.dimensions) is none
-}
-
 // ## A draft, as the claims describe it
 
 pub spec fn Draft.is_true_to(self, subject: Subject, previous: Build, standard: Standard) -> Bool {
-  subject.allows_route(previous, standard, @route)
+  subject.has_fair_lender(previous)
+    and subject.allows_route(previous, standard, @route)
     and @kept(previous).size == subject.block_count()
     and @found.size == subject.block_count()
     and every at, found in @found {
       subject.has_candidates(previous, standard, @route, at, @kept(previous)[at], found)
     }
+}
+
+// Only a texture that players lack has a lender.
+pub spec fn Subject.has_fair_lender(self, previous: Build) -> Bool {
+  lender = @lender else return true
+  lender < previous.textures.size and previous.find(@name, @picture.dimensions) is none
 }
 
 // Just the textures that players have are edited, and each block that a loan holds in reserve was
