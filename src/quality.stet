@@ -1,5 +1,5 @@
 // Quality as people state it: the peak signal-to-noise ratio (PSNR) over all four channels.
-import ./block { area, channel_count }
+import ./block { area, channel_count, side }
 import ./picture { Dimensions }
 import ./tile { SquaredError }
 
@@ -45,18 +45,24 @@ spec fn is_limit_for(decibels: Decibels, pixels: Int, limit: SquaredError) -> Bo
 pub data Summary { overall: F64, worst_block: F64, worst_corner: (Int, Int) }
 
 pub fn summarize(dimensions: Dimensions, error_at: fn(Size) -> SquaredError) -> Summary {
-  var total = 0, worst: Size = 0, worst_mean = 0.0
-  for position in 0..dimensions.block_count() {
-    error = error_at(position)
-    total += error
-    mean = F64(error) / F64(dimensions.pixels_in(position))
-    if mean > worst_mean { (worst, worst_mean) = (position, mean) }
+  var total = 0, position: Size = 0, worst_corner = (0, 0), worst_mean = 0.0
+
+  // Going row by row saves working out each block's corner, which takes a division.
+  for top in 0..dimensions.height by side {
+    for left in 0..dimensions.width by side {
+      pixels = min(side, dimensions.width - left) * min(side, dimensions.height - top)
+      error = error_at(position)
+      total += error
+      position += 1
+      mean = F64(error) / F64(pixels)
+      if mean > worst_mean { (worst_corner, worst_mean) = ((left, top), mean) }
+    }
   }
 
   Summary {
     overall: psnr(F64(total) / F64(dimensions.width * dimensions.height)),
     worst_block: psnr(worst_mean),
-    worst_corner: dimensions.corner_of(worst),
+    worst_corner,
   }
 }
 
