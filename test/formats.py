@@ -93,10 +93,11 @@ for name, offsets in block_offsets(new).items():
 Path("art1/env").mkdir()
 os.rename("art1/wall.pam", "art1/env/wall.pam")
 borrow = "update art1 --old v1 -o v2 --patch patch --floor 30 --borrow --budget"
-assert texpatch(f"{borrow} 94").splitlines()[0] == (
+assert texpatch(f"{borrow} 93").splitlines()[0] == (
     "env/wall: from wall; 4096 kept, 0 half, 0 fresh; 43.5 dB, worst block 35.8 dB at 100,208"
 )
 flame, wall = (old[blocks.start : blocks.stop] for blocks in block_offsets(old).values())
+assert len(Path("patch").read_bytes()) == 93
 moved = b"\x08env/wall" + struct.pack("<II", SIDE, SIDE)
 assert Path("patch").read_bytes()[68:] == bytes([2, 2, 2, 1]) + moved + bytes([1, 0, 0, 0])
 assert Path("v2").read_bytes().startswith(b"TXB1\x02" + moved + wall)
